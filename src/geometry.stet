@@ -1,0 +1,52 @@
+// Positions on the map. Every length is a whole number of micrometers, so whether a point is in a
+// frame or inside a boundary has an exact answer, with no tolerance to choose.
+
+pub const meter = 1_000_000
+
+// These limits are far beyond any map of the Earth, and keep every product within an i128.
+pub const max_coordinate = 100_000_000 * meter
+pub const max_height = 1_000_000 * meter
+
+pub type Coordinate = Int where -max_coordinate <= it <= max_coordinate
+pub type Height = Int where -max_height <= it <= max_height
+
+pub data Point { east: Coordinate, north: Coordinate }
+
+pub data Rectangle { west: Coordinate, east: Coordinate, south: Coordinate, north: Coordinate }
+  where west <= east and south <= north
+
+// Its edges count as part of it.
+pub spec fn Rectangle.has(self, point: Point) -> Bool {
+  @west <= point.east <= @east and @south <= point.north <= @north
+}
+
+pub fn Rectangle.corners(self) -> [Point; 4] {
+  [
+    Point { east: @west, north: @south },
+    Point { east: @east, north: @south },
+    Point { east: @east, north: @north },
+    Point { east: @west, north: @north },
+  ]
+}
+
+// A level piece of ground. It has no height where the elevation grid has a hole.
+pub data Cell { area: Rectangle, height: Height? }
+
+// The length of a Direction, to within rounding.
+pub const unit = 1_000_000_000
+
+type Component = Int where -unit <= it <= unit
+
+pub data Direction { east: Component, north: Component } where east != 0 or north != 0
+
+// A heading is in degrees clockwise from north. The four cardinal ones come out exact.
+pub fn Direction.from_heading(degrees: F64) -> Direction {
+  require -360.0 <= degrees <= 360.0
+
+  radians = degrees.to_radians()
+  Direction { east: component(radians.sin()), north: component(radians.cos()) }
+}
+
+fn component(fraction: F64) -> Component {
+  (fraction * F64(unit)).round().to_int(-unit, unit) else panic("a sine is between -1 and 1")
+}
