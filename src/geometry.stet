@@ -50,3 +50,10 @@ pub fn Direction.from_heading(degrees: F64) -> Direction {
 fn component(fraction: F64) -> Component {
   (fraction * F64(unit)).round().to_int(-unit, unit) else panic("a sine is between -1 and 1")
 }
+
+// Rounds to the nearest micrometer. Returns none if it's out of range, or not a number.
+pub fn from_meters(meters: F64) -> Coordinate? {
+  (meters * F64(meter)).round().to_int(-max_coordinate, max_coordinate)
+}
+
+pub fn to_meters(length: Int) -> F64 { F64(length) / F64(meter) }

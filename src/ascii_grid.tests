@@ -1,0 +1,67 @@
+import ./geometry { Cell, meter }
+import ./samples { cell, square }
+
+const header = "ncols 3\nnrows 2\nxllcorner 100\nyllcorner 200\ncellsize 10\n"
+
+fn problem(text: Str) -> Text {
+  _ = read(text) catch e { return e.message }
+  "none"
+}
+
+test "the first row is the northern one" {
+  terrain = read(header + "1 2 3\n4 5 -6\n")
+  expect terrain.rows() == 2 and terrain.columns == 3
+  expect terrain.cell(0, 0) == cell(100, 210, 10, height: 1)
+  expect terrain.cell(1, 2) == cell(120, 200, 10, height: -6)
+}
+
+test "other tools' spellings give the same grid" {
+  other =
+    "\u{feff}NROWS\t2\r\nNCOLS  3\r\n\r\nXLLCENTER 105.0\r\nYLLCENTER 2.05e2\r\nCELLSIZE 10\r\n"
+      + " 1.0 2\r\n3 4.00000001 5 6"
+  expect read(other) == read(header + "1 2 3\n4 5 6\n")
+}
+
+test "a hole has no height, however it's marked" {
+  (marker, hole) = each(
+    ("", "-9999"),
+    ("NODATA_value -32768\n", "-32768.0"),
+    ("NODATA_value -3.4028235e+38\n", "-3.4028235e38"),
+    ("NODATA_value nan\n", "nan"),
+  )
+  terrain = read("{header}{marker}{hole} 2.5 3\n4 5 6\n")
+  expect terrain.cell(0, 0) == Cell { area: square(100, 210, 10), height: none }
+  expect terrain.cell(0, 1).height == 5 * meter / 2
+}
+
+test "a damaged grid is refused" {
+  expect problem("") == "the header has no ncols"
+  expect problem(header + "1 2 3\n4 5") == "expected 2 rows of 3 heights, but found 5 in all"
+  expect problem(header + "1 2 3 4 5 6 7") == "expected 2 rows of 3 heights, but found 7 in all"
+  expect problem(header + "nrows 2") == "nrows is given twice"
+  expect problem(header + "nodata_value") == "nodata_value takes one value"
+  expect problem(header + "xllcenter 1") == "the header has both xllcorner and xllcenter"
+  expect problem(header.replace("3", "0")) == "ncols must be a whole number, and at least 1"
+  expect problem(header.replace("size 10", "size 0.0003")) == "cellsize must be at least 0.001 m"
+  expect problem(header.replace("200", "1e9"))
+    == "yllcorner must be a number of meters, within 100,000 km of 0"
+  expect problem(header.replace("100", "99999999") + "1 2 3 4 5 6")
+    == "the grid must lie within 100,000 km of 0"
+}
+
+test "a height must be a number in range" {
+  word = each("x", "nan", "inf", "1,5", "1000001")
+  expect problem("{header}1 2 3\n4 {word} 6")
+    == "line 7: expected a height within 1,000 km of 0, but found {word}"
+}
+
+test "a huge size in the header allocates nothing" {
+  expect problem(header.replace("3", "9000000000000000000") + "1")
+    == "expected 2 rows of 9000000000000000000 heights, but found 1 in all"
+}
+
+test "no damage makes the reader panic" (position: u8, inserted: Text) {
+  var text = header + "1 2 3\n4 5 6\n"
+  text.insert(Int(position) % text.size, inserted)
+  _ = problem(text)
+}
