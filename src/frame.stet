@@ -91,3 +91,68 @@ proof fn shows_between(frame: Frame, first: Point, middle: Point, last: Point, h
     frame.shows(middle, height)
   }
 }
+
+// How far east or west, and north or south, of the camera a spot can be.
+pub data Reach { east: i128, north: i128 }
+
+pub spec fn Frame.is_within(self, reach: Reach, spot: Point) -> Bool {
+  (spot.east - @position.east).abs() <= reach.east
+    and (spot.north - @position.north).abs() <= reach.north
+}
+
+// Bounds what the frame shows of any ground that's no lower than `lowest`.
+pub fn Frame.reach(self, lowest: Height) -> Reach {
+  claim every spot: Point, height: Height {
+    if height >= lowest and @shows(spot, height) { @is_within(result, spot) }
+  }
+
+  depth: i128 = max(@altitude - lowest, 0)
+  along = depth * @camera.sensor_along * unit
+  across = depth * @camera.sensor_across * unit
+  (east, north) = (@heading.east, @heading.north)
+  divisor = 2 * @camera.focal_length * i128(east * east + north * north)
+  reach = Reach {
+    east: (along * east.abs() + across * north.abs()) / divisor,
+    north: (along * north.abs() + across * east.abs()) / divisor,
+  }
+
+  prove every spot: Point, height: Height {
+    if height >= lowest and @shows(spot, height) { @is_within(reach, spot) }
+  } by {
+    x = spot.east - @position.east
+    y = spot.north - @position.north
+    mul_monotonic(@altitude - height, depth, @camera.sensor_along)
+    mul_monotonic(@altitude - height, depth, @camera.sensor_across)
+    turned_back(x, y, east, north, 2 * @camera.focal_length, along, across)
+    turned_back(y, x, north, east, 2 * @camera.focal_length, along, across)
+  }
+
+  reach
+}
+
+// Limits on (x, y) along the direction (a, b) and across it give a limit on x.
+proof fn turned_back(x: Int, y: Int, a: Int, b: Int, scale: Int, along: Int, across: Int) {
+  require scale > 0, a != 0 or b != 0
+  require (scale * (x * a + y * b)).abs() <= along, (scale * (x * b - y * a)).abs() <= across
+
+  claim x.abs() <= (along * a.abs() + across * b.abs()) / (scale * (a * a + b * b))
+
+  ahead = scale * (x * a + y * b)
+  right = scale * (x * b - y * a)
+  divisor = scale * (a * a + b * b)
+  prove divisor > 0
+  prove x * divisor == ahead * a + right * b
+  product_bound(ahead, along, a)
+  product_bound(right, across, b)
+  quotient_bound(x, divisor, along * a.abs() + across * b.abs())
+}
+
+proof fn product_bound(x: Int, limit: Int, factor: Int) {
+  require x.abs() <= limit
+  claim (x * factor).abs() <= limit * factor.abs()
+}
+
+proof fn quotient_bound(x: Int, divisor: Int, limit: Int) {
+  require divisor > 0, (x * divisor).abs() <= limit
+  claim x.abs() <= limit / divisor
+}

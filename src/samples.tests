@@ -1,6 +1,7 @@
 // Values that several modules' tests use. All of their arguments are in meters.
 import ./frame { Camera, Frame }
-import ./geometry { Cell, Direction, Point, Rectangle, meter }
+import ./geometry { Cell, Direction, Point, Height, Rectangle, meter }
+import ./terrain { Terrain }
 
 pub fn point(east: Int, north: Int) -> Point { Point { east: east * meter, north: north * meter } }
 
@@ -25,4 +26,14 @@ pub fn frame_at(east: Int, north: Int, altitude: Int, heading: Int = 0) -> Frame
     altitude: altitude * meter,
     heading: Direction.from_heading(F64(heading)),
   }
+}
+
+// A grid of 10 m cells, with its southwest corner at the origin. A height of -9999 is a hole.
+pub fn terrain_of(rows: [List<Int>]) -> Terrain {
+  heights = rows.map(row => row.map(height => known_height(height)))
+  Terrain.of(0, 0, 10 * meter, heights) else panic("the rows should be of one length")
+}
+
+fn known_height(meters: Int) -> Height? {
+  if meters == -9999 { none } else { meters * meter }
 }
