@@ -6,12 +6,8 @@ import ./terrain { Terrain }
 // One for each cell, by row and then by column.
 pub type Counts = List<List<Int>>
 
-pub spec fn fits<T: Exact>(grid: [List<T>], terrain: Terrain) -> Bool {
-  grid.size == terrain.rows() and every row in grid { row.size == terrain.columns }
-}
-
 pub fn count_photos(terrain: Terrain, frames: [Frame]) -> Counts {
-  claim fits(result, terrain)
+  claim terrain.fits(result)
 
   // **A cell's count is the number of listed photographs whose frames contain it.**
   claim every row in 0..terrain.rows(), column in 0..terrain.columns {
@@ -86,17 +82,17 @@ fn cells_before(distance: i128, cell_size: Int, cells: Size) -> Int {
 }
 
 fn add_photo(edit counts: Counts, terrain: Terrain, frame: Frame, part: Window) {
-  proved require fits(counts, terrain)
+  proved require terrain.fits(counts)
   proved require 0 <= part.first_row, part.end_row <= terrain.rows()
   proved require 0 <= part.first_column, part.end_column <= terrain.columns
 
-  claim fits(counts, terrain)
+  claim terrain.fits(counts)
   claim every r in 0..terrain.rows(), c in 0..terrain.columns {
     counts[r][c] == (old counts)[r][c] + Int(part.has(r, c) and frame.contains(terrain.cell(r, c)))
   }
 
   for row in part.first_row..part.end_row {
-    invariant fits(counts, terrain)
+    invariant terrain.fits(counts)
     invariant every r in 0..terrain.rows(), c in 0..terrain.columns {
       counts[r][c]
         == (old counts)[r][c]

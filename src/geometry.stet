@@ -29,6 +29,10 @@ pub fn Rectangle.corners(self) -> [Point; 4] {
   ]
 }
 
+pub fn Rectangle.center(self) -> Point {
+  Point { east: (@west + @east) / 2, north: (@south + @north) / 2 }
+}
+
 // A level piece of ground. It has no height where the elevation grid has a hole.
 pub data Cell { area: Rectangle, height: Height? }
 

@@ -31,6 +31,11 @@ pub fn Terrain.of(
 
 pub fn Terrain.rows(self) -> Size { @heights.size }
 
+// Whether the grid has one value for each cell.
+pub spec fn Terrain.fits<T: Exact>(self, grid: [List<T>]) -> Bool {
+  grid.size == @rows() and every row in grid { row.size == @columns }
+}
+
 pub fn Terrain.extent(self) -> Rectangle {
   Rectangle {
     west: @west,
