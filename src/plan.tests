@@ -1,0 +1,49 @@
+import ./samples { frame_at, point }
+
+const sample = `
+  {
+    "camera": {"focal_length_mm": 40, "sensor_along_mm": 20, "sensor_across_mm": 40.0},
+    "boundary": [[0, 0], [60, 0], [60, 10]],
+    "required_photos": 2,
+    "side_overlap": 25,
+    "lines": [
+      {"heading": 0, "photos": [{"name": "a1", "east": 1, "north": 2, "altitude": 100}]},
+      {"heading": 180, "photos": [{"name": "b1", "east": 61, "north": -2, "altitude": 110}]}
+    ]
+  }
+  `
+
+fn problem(from: Str, to: Str) -> Text {
+  _ = read(sample.replace(from, to)) catch e { return e.message }
+  "none"
+}
+
+test "each photograph takes the plan's camera and its line's heading" {
+  expect read(sample) == Plan {
+    boundary: Boundary { corners: [point(0, 0), point(60, 0), point(60, 10)] },
+    required_photos: 2,
+    photos: [
+      Photo { name: "a1", frame: frame_at(1, 2, 100, heading: 0) },
+      Photo { name: "b1", frame: frame_at(61, -2, 110, heading: 180) },
+    ],
+  }
+}
+
+test "a mistake is refused, and its place is named" {
+  expect problem("b1", "a1") == "a1 is listed twice"
+  expect problem("b1", " ") == `"lines[1].photos[0].name": can't be blank`
+  expect problem(", [60, 10]", "") == `"boundary": must have at least 3 corners`
+  expect problem("180", "361") == `"lines[1].heading": must be -360 to 360`
+  expect problem("110", "1e7") == `"lines[1].photos[0].altitude": must be within 1,000 km of 0`
+  expect problem(`h_mm": 40`, `h_mm": 0`) == `"camera.focal_length_mm": must be 1 to 10000`
+  expect problem(`photos": 2`, `photos": 0`) == `"required_photos": must be at least 1`
+  expect problem("required_photos", "required") == `"required_photos": is needed`
+  expect problem("side_overlap", "required_photos") == `"required_photos": appears twice`
+}
+
+test "whatever the file's types allow can be converted" (file: PlanFile) {
+  _ = read(json.encode(file)) catch e {
+    expect e.message.ends_with("is listed twice")
+    return
+  }
+}
