@@ -16,7 +16,7 @@ pub data Rectangle { west: Coordinate, east: Coordinate, south: Coordinate, nort
   where west <= east and south <= north
 
 // Its edges count as part of it.
-pub spec fn Rectangle.has(self, point: Point) -> Bool {
+pub fn Rectangle.has(self, point: Point) -> Bool {
   @west <= point.east <= @east and @south <= point.north <= @north
 }
 

@@ -1,6 +1,8 @@
 // Values that several modules' tests use. All of their arguments are in meters.
+import ./boundary { Boundary }
 import ./frame { Camera, Frame }
 import ./geometry { Cell, Direction, Point, Height, Rectangle, meter }
+import ./plan { Photo, Plan }
 import ./terrain { Terrain }
 
 pub fn point(east: Int, north: Int) -> Point { Point { east: east * meter, north: north * meter } }
@@ -36,4 +38,13 @@ pub fn terrain_of(rows: [List<Int>]) -> Terrain {
 
 fn known_height(meters: Int) -> Height? {
   if meters == -9999 { none } else { meters * meter }
+}
+
+// The photographs are named p1, p2 and so on.
+pub fn plan_of(area: Rectangle, required_photos: Int, frames: [Frame]) -> Plan {
+  Plan {
+    boundary: Boundary { corners: copy area.corners()[..] },
+    required_photos,
+    photos: List.filled_by(frames.size, i => Photo { name: "p{i + 1}", frame: frames[i] }),
+  }
 }

@@ -1,0 +1,84 @@
+// Judges a flight plan over the terrain.
+import ./coverage { Counts, count_photos }
+import ./frame { Frame }
+import ./geometry { Cell, Point }
+import ./plan { Plan, RequiredPhotos }
+import ./terrain { Terrain }
+
+// The grids go by row and then by column, as the terrain's does.
+pub type Survey {
+  pub readonly required_photos: RequiredPhotos,
+  pub readonly counts: Counts,
+  pub readonly inside: List<List<Bool>>,
+}
+
+// Either of these would let a plan pass with ground that nobody had checked.
+pub table NoVerdict | message: Str {
+  off_the_grid      | "the boundary goes outside the elevation grid"
+  nothing_inside    | "the boundary has no ground inside it"
+}
+
+pub fn Survey.of(terrain: Terrain, plan: Plan) -> Survey {
+  claim succeeds
+    == ((every corner in plan.boundary.corners { terrain.extent().has(corner) })
+      and any row in 0..terrain.rows(), column in 0..terrain.columns {
+        plan.boundary.includes(terrain.cell(row, column).area)
+      })
+
+  // **A plan passes only if every cell inside the boundary has the required coverage,** and then
+  // it does pass.
+  claim if succeeds {
+    result.passes() == every row in 0..terrain.rows(), column in 0..terrain.columns {
+      cell = terrain.cell(row, column)
+      if plan.boundary.includes(cell.area) {
+        plan.frames().count(frame => frame.contains(cell)) >= plan.required_photos
+      }
+    }
+  }
+
+  // **A plan that passes leaves no hole in the map,** not even in the corner of a cell.
+  claim if succeeds and result.passes() {
+    every row in 0..terrain.rows(), column in 0..terrain.columns {
+      cell = terrain.cell(row, column)
+      if plan.boundary.includes(cell.area) {
+        every_spot_is_shown(cell, plan.frames(), plan.required_photos)
+      }
+    }
+  }
+
+  if not plan.boundary.corners.all(corner => terrain.extent().has(corner)) {
+    fail NoVerdict.off_the_grid
+  }
+
+  inside = plan.boundary.cells_inside(terrain)
+  if not inside.any(row => row.has(true)) { fail NoVerdict.nothing_inside }
+
+  counts = count_photos(terrain, plan.frames())
+  survey = Survey { required_photos: plan.required_photos, counts, inside }
+  prove survey.passes() == every row in 0..terrain.rows(), column in 0..terrain.columns {
+    not survey.is_thin(row, column)
+  }
+
+  prove every row in 0..terrain.rows(), column in 0..terrain.columns {
+    cell = terrain.cell(row, column)
+    survey.is_thin(row, column)
+      == (plan.boundary.includes(cell.area)
+        and plan.frames().count(frame => frame.contains(cell)) < plan.required_photos)
+  }
+
+  survey
+}
+
+spec fn every_spot_is_shown(cell: Cell, frames: [Frame], times: Int) -> Bool {
+  cell.height is some(height) and every spot: Point {
+    if cell.area.has(spot) { frames.count(frame => frame.shows(spot, height)) >= times }
+  }
+}
+
+pub fn Survey.is_thin(self, row: Int, column: Int) -> Bool {
+  @inside[row][column] and @counts[row][column] < @required_photos
+}
+
+pub fn Survey.passes(self) -> Bool {
+  every row in 0..@inside.size, column in 0..@inside[row].size { not @is_thin(row, column) }
+}
