@@ -82,3 +82,14 @@ pub fn Survey.is_thin(self, row: Int, column: Int) -> Bool {
 pub fn Survey.passes(self) -> Bool {
   every row in 0..@inside.size, column in 0..@inside[row].size { not @is_thin(row, column) }
 }
+
+pub fn Survey.cells_inside(self) -> Int { @inside.sum(row => row.count(is_inside => is_inside)) }
+
+pub fn Survey.thin_cells(self) -> Int {
+  var thin = 0
+  for row, counts in @counts {
+    for column in 0..counts.size { thin += Int(@is_thin(row, column)) }
+  }
+
+  thin
+}
