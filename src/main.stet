@@ -5,6 +5,7 @@ import cli
 import io
 import system
 import ./ascii_grid
+import ./old_checker
 import ./plan
 import ./survey { Survey }
 import ./terrain { Terrain }
@@ -42,7 +43,7 @@ fn judge(terrain: Terrain, file: cli.File) -> Verdict {
   text = read_text(file)
   flight = plan.read(text) catch e { fail BadInput { message: "{file}: {e.message}" } }
   survey = Survey.of(terrain, flight) catch e { fail BadInput { message: "{file}: {e.message}" } }
-  Verdict.of("{file}", survey)
+  Verdict.of("{file}", survey, old_checker.ask(text, terrain, survey))
 }
 
 fn complain(message: Str) { _ = io.report(0, "overlap: {system.unquoted_line(message)}") }
@@ -60,7 +61,7 @@ fn run(options: Options) -> Exit {
   }
 
   if judged.is_empty() { return :bad_input }
-  io.write_stdout(verdicts.table_of(judged)) catch e {
+  io.write_stdout(verdicts.compare(judged)) catch e {
     complain("the output is incomplete: {e}")
     return :output_lost
   }

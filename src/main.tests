@@ -35,17 +35,26 @@ fn with_tool(scene: fn()) {
   low = flight(altitude: 130, spacing: 20)
   high = flight(altitude: 200, spacing: 20)
   wide = high.replace("[100, 20]", "[101, 20]")
+  strict = high.replace(`"lines"`, `"forward_overlap": 80, "lines"`)
+  odd = high.replace(`"lines"`, `"forward_overlap": "most", "lines"`)
   scenarios.run(
     main,
     autostart: false,
-    files: [("ridge.asc", ridge), ("low.json", low), ("high.json", high), ("wide.json", wide)],
+    files: [
+      ("ridge.asc", ridge),
+      ("low.json", low),
+      ("high.json", high),
+      ("wide.json", wide),
+      ("strict.json", strict),
+      ("odd.json", odd),
+    ],
     scene,
   )
 }
 
 const high_report = """
-  Plan       Terrain  Thin cells
-  high.json  pass     0 of 20
+  Plan       Avg ground  Forward  Side  Old checker  Terrain  Thin cells
+  high.json         5 m    79.4%     -  approved     pass     0 of 20
 
   """
 
@@ -57,14 +66,31 @@ test "a plan that covers the ridge passes" with scenarios {
 
 test "one plan with a gap fails the run" with scenarios {
   report = """
-    Plan       Terrain  Thin cells
-    low.json   FAIL     1 of 20
-    high.json  pass     0 of 20
+    Plan       Avg ground  Forward  Side  Old checker  Terrain  Thin cells
+    low.json          5 m    68.0%     -  approved     FAIL     1 of 20
+    high.json         5 m    79.4%     -  approved     pass     0 of 20
+
+    low.json was approved on flat ground, but leaves gaps.
 
     """
   with_tool(() => {
     expect run_command("ridge.asc low.json high.json")
       == CommandResult { exit_code: 1, stdout: report }
+  })
+}
+
+test "a plan passes even if the old checker rejects it, or breaks" with scenarios {
+  report = """
+    Plan         Avg ground  Forward  Side  Old checker  Terrain  Thin cells
+    strict.json         5 m    79.4%     -  rejected     pass     0 of 20
+    odd.json              -        -     -  no verdict   pass     0 of 20
+
+    strict.json was rejected on flat ground, but covers the terrain.
+    odd.json has no verdict from the old checker:
+    """
+  with_tool(() => {
+    result = run_command("ridge.asc strict.json odd.json")
+    expect result.exit_code == 0 and result.stdout.starts_with(report)
   })
 }
 

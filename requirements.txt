@@ -1,0 +1,1 @@
+# files: legacy/flat_overlap.py

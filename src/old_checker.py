@@ -1,0 +1,16 @@
+"""The Python side of old_checker.stet."""
+
+import json
+
+import flat_overlap
+from stet import FlatResult
+
+
+def check(plan_json: str, ground_heights: list[float]) -> FlatResult:
+    result = flat_overlap.check(json.loads(plan_json), ground_heights)
+    return FlatResult(
+        average_ground=result.average_ground,
+        forward_overlap=result.forward_overlap,
+        side_overlap=result.side_overlap,
+        is_approved=result.approved,
+    )
