@@ -51,6 +51,16 @@ pub fn Direction.from_heading(degrees: F64) -> Direction {
   Direction { east: component(radians.sin()), north: component(radians.cos()) }
 }
 
+pub fn Direction.reversed(self) -> Direction { Direction { east: -@east, north: -@north } }
+pub fn Direction.turned_right(self) -> Direction { Direction { east: @north, north: -@east } }
+
+// The nearest of the eight points of the compass.
+pub fn Direction.compass_point(self) -> Str {
+  names = ["north", "northeast", "east", "southeast", "south", "southwest", "west", "northwest"]
+  eighths = (F64(@east).atan2(F64(@north)).to_degrees() / 45.0).round()
+  names[(eighths.to_int() else panic("an angle is finite")).floor_mod(8)]
+}
+
 fn component(fraction: F64) -> Component {
   (fraction * F64(unit)).round().to_int(-unit, unit) else panic("a sine is between -1 and 1")
 }
