@@ -3,10 +3,13 @@
 // Reads the files, judges each plan and prints the report.
 import cli
 import io
+import printf { replace_control_chars }
 import system
 import ./ascii_grid
+import ./gap_list
+import ./gaps
 import ./old_checker
-import ./plan
+import ./plan { Plan }
 import ./survey { Survey }
 import ./terrain { Terrain }
 import ./verdicts { Verdict }
@@ -15,11 +18,12 @@ import ./verdicts { Verdict }
 data Options {
   terrain: cli.File,  // ground heights, as an Esri ASCII grid
   plans: PlanFiles,   // flight plans, as JSON
+  gaps: Size = 26,    // list at most this many of each plan's gaps, largest first
 }
 
 type PlanFiles = List<cli.File> where it.size > 0
 
-Options is cli.Cli { terrain as "TERRAIN", plans as "PLAN" }
+Options is cli.Cli { terrain as "TERRAIN", plans as "PLAN", gaps as "--gaps N" }
 
 table Exit    | code: u8 {
   all_pass    | 0
@@ -39,11 +43,21 @@ fn read_terrain(file: cli.File) -> Terrain {
   ascii_grid.read(text) catch e { fail BadInput { message: "{file}: {e.message}" } }
 }
 
-fn judge(terrain: Terrain, file: cli.File) -> Verdict {
+// `details` is empty if the plan passes.
+data Judged { verdict: Verdict, details: Text }
+
+fn judge(terrain: Terrain, file: cli.File, options: Options) -> Judged {
   text = read_text(file)
   flight = plan.read(text) catch e { fail BadInput { message: "{file}: {e.message}" } }
   survey = Survey.of(terrain, flight) catch e { fail BadInput { message: "{file}: {e.message}" } }
-  Verdict.of("{file}", survey, old_checker.ask(text, terrain, survey))
+  verdict = Verdict.of("{file}", survey, old_checker.ask(text, terrain, survey))
+  if verdict.passes { return Judged { verdict, details: "" } }
+
+  needed = gap_list.counted(flight.required_photos, "photograph", "photographs")
+  title = "{replace_control_chars(verdict.plan_name)} needs {needed} of each cell"
+  found = gaps.find(terrain, survey)
+  list = gap_list.describe(terrain, flight, survey, found, options.gaps)
+  Judged { verdict, details: "\n== {title} ==\n\n{list}" }
 }
 
 fn complain(message: Str) { _ = io.report(0, "overlap: {system.unquoted_line(message)}") }
@@ -55,19 +69,20 @@ fn run(options: Options) -> Exit {
   }
 
   // One bad plan doesn't hold up the rest.
-  var judged = List<Verdict>()
+  var judged = List<Judged>()
   for file in options.plans {
-    judged.push(judge(terrain, file)) catch e { complain(e.message) }
+    judged.push(judge(terrain, file, options)) catch e { complain(e.message) }
   }
 
   if judged.is_empty() { return :bad_input }
-  io.write_stdout(verdicts.compare(judged)) catch e {
+  table = verdicts.compare(judged.map(each => each.verdict))
+  io.write_stdout(table + judged.map(each => each.details).join("")) catch e {
     complain("the output is incomplete: {e}")
     return :output_lost
   }
 
   if judged.size < options.plans.size { return :bad_input }
-  if judged.all(verdict => verdict.passes) { :all_pass } else { :some_fail }
+  if judged.all(each => each.verdict.passes) { :all_pass } else { :some_fail }
 }
 
 fn main() -> u8 {

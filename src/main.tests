@@ -72,6 +72,12 @@ test "one plan with a gap fails the run" with scenarios {
 
     low.json was approved on flat ground, but leaves gaps.
 
+    == low.json needs 2 photographs of each cell ==
+
+    Gap A: 1 cell, down to 1 photograph at east 55, north 5, height 60 m
+      to the east: p5, whose frame is 2.5 m short
+      to the west: p3, whose frame is 12.5 m short
+
     """
   with_tool(() => {
     expect run_command("ridge.asc low.json high.json")
