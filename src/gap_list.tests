@@ -1,6 +1,6 @@
 import ./frame { Frame }
 import ./gaps
-import ./samples { frame_at, plan_of, terrain_of }
+import ./samples { frame_at, plan_of, point, terrain_of }
 
 // Describes the gaps in a survey of one row of cells, which each need 2 photographs.
 fn listing(heights: List<Int>, frames: [Frame], max_listed: Size = 26) -> Text {
@@ -42,6 +42,7 @@ test "gaps after Z are numbered, and those that aren't listed are counted" {
 test "a photograph's name can't control the terminal" {
   miss = Miss {
     name: "a\u{1b}[2J",
+    camera: point(0, 0),
     side: frame_at(0, 0, 0).heading,
     shortfall: 0.01,
     is_squarely_beside: true,

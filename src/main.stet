@@ -7,6 +7,7 @@ import printf { replace_control_chars }
 import system
 import ./ascii_grid
 import ./gap_list
+import ./gap_map { MapSize }
 import ./gaps
 import ./old_checker
 import ./plan { Plan }
@@ -16,14 +17,17 @@ import ./verdicts { Verdict }
 
 // Checks that flight plans photograph every cell of a survey often enough, over real terrain.
 data Options {
-  terrain: cli.File,  // ground heights, as an Esri ASCII grid
-  plans: PlanFiles,   // flight plans, as JSON
-  gaps: Size = 26,    // list at most this many of each plan's gaps, largest first
+  terrain: cli.File,       // ground heights, as an Esri ASCII grid
+  plans: PlanFiles,        // flight plans, as JSON
+  gaps: Size = 26,         // list at most this many of each plan's gaps, largest first
+  map_size: MapSize = 48,  // draw at most this many squares along each side of a map
 }
 
 type PlanFiles = List<cli.File> where it.size > 0
 
-Options is cli.Cli { terrain as "TERRAIN", plans as "PLAN", gaps as "--gaps N" }
+Options is cli.Cli {
+  terrain as "TERRAIN", plans as "PLAN", gaps as "--gaps N", map_size as "--map-size N"
+}
 
 table Exit    | code: u8 {
   all_pass    | 0
@@ -56,8 +60,9 @@ fn judge(terrain: Terrain, file: cli.File, options: Options) -> Judged {
   needed = gap_list.counted(flight.required_photos, "photograph", "photographs")
   title = "{replace_control_chars(verdict.plan_name)} needs {needed} of each cell"
   found = gaps.find(terrain, survey)
+  map = gap_map.draw(terrain, flight, survey, found.first_items(options.gaps), options.map_size)
   list = gap_list.describe(terrain, flight, survey, found, options.gaps)
-  Judged { verdict, details: "\n== {title} ==\n\n{list}" }
+  Judged { verdict, details: "\n== {title} ==\n\n{map}\n{list}" }
 }
 
 fn complain(message: Str) { _ = io.report(0, "overlap: {system.unquoted_line(message)}") }

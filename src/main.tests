@@ -74,6 +74,13 @@ test "one plan with a gap fails the run" with scenarios {
 
     == low.json needs 2 photographs of each cell ==
 
+    . . . . . . . . . .
+    . . . .a. 1A. .a. .
+
+    North is up. Squares are 10 m, and the top left corner is east 0, north 20.
+    . covered   0-9 too few photographs (+ is 10 or more)   ? no height
+    A a gap's worst cell   a the cameras on either side of it
+
     Gap A: 1 cell, down to 1 photograph at east 55, north 5, height 60 m
       to the east: p5, whose frame is 2.5 m short
       to the west: p3, whose frame is 12.5 m short
@@ -82,6 +89,15 @@ test "one plan with a gap fails the run" with scenarios {
   with_tool(() => {
     expect run_command("ridge.asc low.json high.json")
       == CommandResult { exit_code: 1, stdout: report }
+  })
+}
+
+test "the map and the list can be shortened" with scenarios {
+  with_tool(() => {
+    report = run_command("ridge.asc low.json --map-size 3 --gaps 0").stdout
+    expect report.contains("==\n\n. 1 .\n\nNorth is up. Squares are 40 m")
+    expect report.ends_with("\n\nNot listed: 1 gap. --gaps lists more.\n")
+    expect run_command("ridge.asc low.json --map-size 0").exit_code == 2
   })
 }
 

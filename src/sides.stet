@@ -1,11 +1,12 @@
 // Finds the photographs on either side of a thinly covered cell: those that should have met over
 // it.
-import ./geometry { Cell, Direction, Height, Rectangle, meter, to_meters, unit }
+import ./geometry { Cell, Direction, Height, Point, Rectangle, meter, to_meters, unit }
 import ./plan { Photo }
 
 // A photograph whose frame stops short of a cell.
 pub data Miss {
   name: Str,
+  camera: Point,
   // The way from the cell to the frame, along its flight line or across it.
   side: Direction,
   // How many meters farther the frame would have to reach, to have the whole cell.
@@ -68,7 +69,13 @@ fn misses_of(photo: Photo, area: Rectangle, height: Height) -> List<Miss> {
   is_squarely_beside = better.meters <= 0.0
   shortfall = max(worse.meters, 0.0).hypot(max(better.meters, 0.0))
   sides: List<Direction> = if is_squarely_beside { [worse.side] } else { [worse.side, better.side] }
-  sides.map(side => Miss { name: photo.name, side, shortfall, is_squarely_beside })
+  sides.map(side => Miss {
+    name: photo.name,
+    camera: frame.position,
+    side,
+    shortfall,
+    is_squarely_beside,
+  })
 }
 
 // How far a cell sticks out of a frame on one axis, and which way the frame lies from it.
