@@ -18,6 +18,18 @@ expect_text() {
   grep -qF -- "$2" "$1" || { echo "expected '$2' in $1, but got: $(cat "$1")"; exit 1; }
 }
 
+examples=$(dirname "$0")/../examples
+cp "$examples"/hills.asc "$examples"/original.json "$examples"/revised.json .
+
+expect_exit 1 "$PROGRAM" hills.asc original.json revised.json
+expect_text out 'original.json       371 m    62.2%  33.4%  approved     FAIL     16 of 1,028'
+expect_text out 'revised.json        371 m    72.7%  52.0%  approved     pass     0 of 1,028'
+expect_text out 'Gap A: 9 cells, down to 1 photograph at east 431575, north 5210875, height 680 m'
+expect_text out 'to the west: L2-05, whose frame is 40.8 m short'
+expect_text out 'to the east: L2-03, whose frame is 50.8 m short'
+
+expect_exit 0 "$PROGRAM" hills.asc revised.json
+
 expect_exit 2 "$PROGRAM" missing.asc plan.json
 expect_text err 'no such file or folder'
 
