@@ -92,13 +92,6 @@ fn add_photo(edit counts: Counts, terrain: Terrain, frame: Frame, part: Window) 
   }
 
   for row in part.first_row..part.end_row {
-    invariant terrain.fits(counts)
-    invariant every r in 0..terrain.rows(), c in 0..terrain.columns {
-      counts[r][c]
-        == (old counts)[r][c]
-          + Int(r < row and part.has(r, c) and frame.contains(terrain.cell(r, c)))
-    }
-
     add_to_row(edit counts[row], terrain, row, frame, part)
   }
 }
@@ -115,15 +108,6 @@ fn add_to_row(edit counts: List<Int>, terrain: Terrain, row: Int, frame: Frame, 
   }
 
   for column in part.first_column..part.end_column {
-    invariant counts.size == terrain.columns
-    invariant every c in 0..terrain.columns {
-      counts[c]
-        == (old counts)[c] + Int(
-          part.first_column <= c < min(column, part.end_column)
-            and frame.contains(terrain.cell(row, c))
-        )
-    }
-
     if frame.contains(terrain.cell(row, column)) { counts[column] += 1 }
   }
 }

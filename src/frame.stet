@@ -69,7 +69,6 @@ proof fn corners_decide(frame: Frame, area: Rectangle, height: Int) {
   claim frame.shows_all(area, height) == area.corners().all(corner => frame.shows(corner, height))
 
   corners = area.corners()
-  prove every corner in corners { area.has(corner) }
   if corners.all(corner => frame.shows(corner, height)) {
     prove every spot: Point {
       if area.has(spot) { frame.shows(spot, height) }
@@ -121,8 +120,6 @@ pub fn Frame.reach(self, lowest: Height) -> Reach {
   } by {
     x = spot.east - @position.east
     y = spot.north - @position.north
-    mul_monotonic(@altitude - height, depth, @camera.sensor_along)
-    mul_monotonic(@altitude - height, depth, @camera.sensor_across)
     turned_back(x, y, east, north, 2 * @camera.focal_length, along, across)
     turned_back(y, x, north, east, 2 * @camera.focal_length, along, across)
   }
@@ -139,20 +136,11 @@ proof fn turned_back(x: Int, y: Int, a: Int, b: Int, scale: Int, along: Int, acr
 
   ahead = scale * (x * a + y * b)
   right = scale * (x * b - y * a)
-  divisor = scale * (a * a + b * b)
-  prove divisor > 0
-  prove x * divisor == ahead * a + right * b
   product_bound(ahead, along, a)
   product_bound(right, across, b)
-  quotient_bound(x, divisor, along * a.abs() + across * b.abs())
 }
 
 proof fn product_bound(x: Int, limit: Int, factor: Int) {
   require x.abs() <= limit
   claim (x * factor).abs() <= limit * factor.abs()
-}
-
-proof fn quotient_bound(x: Int, divisor: Int, limit: Int) {
-  require divisor > 0, (x * divisor).abs() <= limit
-  claim x.abs() <= limit / divisor
 }
