@@ -27,3 +27,7 @@ test "there's no opinion without heights, or if Python raises an exception" {
     == :unavailable("no ground inside the boundary has a height")
   expect opinion("\{}", [[0, 0], [0, 0]]) is :unavailable(reason) and reason.contains("camera")
 }
+
+test "a plan may begin with a byte-order mark" {
+  expect opinion("\u{feff}{plan_json}", [[0, 0], [0, 0]]) is :given(_)
+}
