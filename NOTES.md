@@ -20,3 +20,21 @@
 4. No spot in a cell is credited with a photograph that doesn't show it.
 5. Ground of unknown height is never taken as covered.
 6. The older checker's opinion never changes the verdict over the terrain.
+
+## Other rules
+- Lengths are rounded to a micrometer, and a frame's edge counts as inside it.
+- To keep the arithmetic exact, positions are within 100,000 km of 0, heights within 1,000 km, cells
+  at least 1 mm wide, focal lengths 1 mm to 10 m, and a sensor's sides 0.001 mm to 1 m.
+- A cell with no height (`NODATA_value`, or -9999 if the grid names none) has a count of 0. So does
+  one that's level with every camera, or above them.
+- A boundary that crosses itself includes all the ground that it winds around.
+- A plan that names two photographs alike is refused. Two at one position both count.
+- A plan that can't be judged is reported on standard error, and the others are still judged.
+- The older checker averages the known heights inside the boundary. If there are none, or it raises
+  an exception, the table says "no verdict" for it. It rejects a plan with no two photographs on a line.
+- Thin cells that touch, even at a corner, are one gap, but cells with no height make their own. A
+  gap's worst cell has the fewest photographs, and of those is the highest.
+- If a cell has near misses both along a line and between lines, the narrower pair is named. A frame
+  that's squarely beside the cell is preferred to one that's off diagonally.
+- Only the first 26 listed gaps get letters. A camera's letter is left off the map if it's beyond
+  the edge, or another letter has its square.
