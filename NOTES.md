@@ -28,6 +28,7 @@
 - A cell with no height (`NODATA_value`, or -9999 if the grid names none) has a count of 0. So does
   one that's level with every camera, or above them.
 - A boundary that crosses itself includes all the ground that it winds around.
+- Where an outline doubles back along itself, as in a spike, that stretch puts no cell inside it.
 - A plan that names two photographs alike is refused. Two at one position both count.
 - A plan that can't be judged is reported on standard error, and the others are still judged.
 - The older checker averages the known heights inside the boundary. If there are none, or it raises

@@ -1,4 +1,5 @@
-import ./samples { frame_at, plan_of, square, terrain_of }
+import ./boundary { Boundary }
+import ./samples { frame_at, plan_of, point, square, terrain_of }
 
 // Judges two photographs of the southwest cell of a 2 by 2 grid, or of all of it.
 fn passes(heights: [List<Int>], size: Int, required_photos: Int) -> Bool {
@@ -26,4 +27,11 @@ test "there's no verdict on ground that wasn't supplied, or on none at all" {
   expect Survey.of(terrain, plan_of(square(0, 0, 11), 1, [])) fails :off_the_grid
   expect Survey.of(terrain, plan_of(square(-1, -1, 5), 1, [])) fails :off_the_grid
   expect Survey.of(terrain, plan_of(square(2, 2, 0), 1, [])) fails :nothing_inside
+}
+
+test "an outline that encloses nothing can't pass" {
+  terrain = terrain_of([[0, 0], [0, 0]])
+  boundary = Boundary { corners: [point(0, 5), point(20, 5), point(10, 5)] }
+  plan = Plan { ..plan_of(terrain.extent(), 1, [frame_at(10, 10, 100)]), boundary }
+  expect Survey.of(terrain, plan) fails :nothing_inside
 }
