@@ -1,20 +1,39 @@
 // Finds the cells that are inside a survey's boundary.
-import ./edges { Edge, cancel_retraced }
+part proofs/boundary
+
+import ./edges { Edge, cancel_retraced, is_closed, times_around, times_into }
 import ./geometry { Point, Rectangle }
 import ./terrain { Terrain }
 
 // A polygon, listed in either direction. The last corner is joined to the first.
 pub data Boundary { corners: List<Point> }
 
-// Where the outline doubles back it encloses nothing, so those stretches are left out.
-fn Boundary.edges(self) -> List<Edge> {
-  cancel_retraced(List.filled_by(@corners.size, i => Edge {
+// Whether the spot is inside the boundary. This is the definition, and uses none of the code below.
+pub spec fn Boundary.surrounds(self, spot: Point) -> Bool { times_around(@outline(), spot) != 0 }
+
+spec fn Boundary.outline(self) -> [Edge] {
+  range_list(0, @corners.size).map(i => Edge {
     from: @corners[i],
-    to: @corners[(i + 1) % @corners.size],
-  }))
+    to: @corners[if i + 1 < @corners.size { i + 1 } else { 0 }],
+  })
 }
 
-// Whether any of the area is inside the boundary.
+// Where the outline doubles back it encloses nothing, so those stretches are left out.
+fn Boundary.edges(self) -> List<Edge> {
+  claim is_closed(result)
+  claim every spot: Point { (times_around(result, spot) != 0) == @surrounds(spot) }
+
+  traced = List.filled_by(@corners.size, i => Edge {
+    from: @corners[i],
+    to: @corners[(i + 1) % @corners.size],
+  })
+
+  prove traced == @outline()
+  proof outline_is_closed(self)
+  cancel_retraced(traced)
+}
+
+// The plain way to tell whether any of the area is inside the boundary.
 pub spec fn Boundary.includes(self, area: Rectangle) -> Bool { takes_in(@edges(), area) }
 
 spec fn takes_in(edges: [Edge], area: Rectangle) -> Bool {
@@ -28,7 +47,18 @@ pub fn Boundary.cells_inside(self, terrain: Terrain) -> List<List<Bool>> {
     result[row][column] == @includes(terrain.cell(row, column).area)
   }
 
+  // **No ground inside the boundary is left out,** however thin a sliver of a cell it is.
+  claim every row in 0..terrain.rows(), column in 0..terrain.columns, spot: Point {
+    if terrain.cell(row, column).area.owns(spot) and @surrounds(spot) { result[row][column] }
+  }
+
   edges = @edges()
+  prove every area: Rectangle, spot: Point {
+    if area.owns(spot) and area.owns(area.center()) and @surrounds(spot) { takes_in(edges, area) }
+  } by {
+    center_decides(edges, area, spot)
+  }
+
   List.filled_by(terrain.rows(), row => row_inside(edges, terrain, row))
 }
 

@@ -20,6 +20,11 @@ pub fn Rectangle.has(self, point: Point) -> Bool {
   @west <= point.east <= @east and @south <= point.north <= @north
 }
 
+// Leaves out the north and east edges, so that each spot of a grid belongs to just one cell.
+pub spec fn Rectangle.owns(self, spot: Point) -> Bool {
+  @west <= spot.east < @east and @south <= spot.north < @north
+}
+
 pub fn Rectangle.corners(self) -> [Point; 4] {
   [
     Point { east: @west, north: @south },
