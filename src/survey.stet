@@ -11,6 +11,8 @@ pub type Survey {
   pub readonly counts: Counts,
   pub readonly inside: List<List<Bool>>,
 }
+  claim @counts.size == @inside.size
+  claim every row in 0..@inside.size { @counts[row].size == @inside[row].size }
 
 // Either of these would let a plan pass with ground that nobody had checked.
 pub table NoVerdict | message: Str {
@@ -24,6 +26,21 @@ pub fn Survey.of(terrain: Terrain, plan: Plan) -> Survey {
       and any row in 0..terrain.rows(), column in 0..terrain.columns {
         plan.boundary.includes(terrain.cell(row, column).area)
       })
+
+  // The table, the map and the gaps are all made from these.
+  claim if succeeds {
+    result.required_photos == plan.required_photos
+      and terrain.fits(result.counts)
+      and terrain.fits(result.inside)
+  }
+
+  claim if succeeds {
+    every row in 0..terrain.rows(), column in 0..terrain.columns {
+      cell = terrain.cell(row, column)
+      result.counts[row][column] == plan.photos.count(photo => photo.frame.contains(cell))
+        and result.inside[row][column] == plan.boundary.includes(cell.area)
+    }
+  }
 
   // **A plan passes only if every cell inside the boundary has the required coverage,** and then
   // it does pass.
@@ -66,6 +83,14 @@ pub fn Survey.of(terrain: Terrain, plan: Plan) -> Survey {
         and plan.frames().count(frame => frame.contains(cell)) < plan.required_photos)
   }
 
+  prove every cell: Cell {
+    if plan.frames().count(frame => frame.contains(cell)) >= plan.required_photos {
+      every_spot_is_shown(cell, plan.frames(), plan.required_photos)
+    }
+  } by {
+    counted_means_shown(cell, plan.frames(), plan.required_photos)
+  }
+
   survey
 }
 
@@ -73,6 +98,11 @@ spec fn every_spot_is_shown(cell: Cell, frames: [Frame], times: Int) -> Bool {
   cell.height is some(height) and every spot: Point {
     if cell.area.has(spot) { frames.count(frame => frame.shows(spot, height)) >= times }
   }
+}
+
+proof fn counted_means_shown(cell: Cell, frames: [Frame], times: Int) {
+  require frames.count(frame => frame.contains(cell)) >= times >= 1
+  claim every_spot_is_shown(cell, frames, times)
 }
 
 pub fn Survey.is_thin(self, row: Int, column: Int) -> Bool {
@@ -83,9 +113,27 @@ pub fn Survey.passes(self) -> Bool {
   every row in 0..@inside.size, column in 0..@inside[row].size { not @is_thin(row, column) }
 }
 
-pub fn Survey.cells_inside(self) -> Int { @inside.sum(row => row.count(is_inside => is_inside)) }
+pub fn Survey.cells_inside(self) -> Int {
+  claim result == @inside.sum(row => row.count_of(true))
+
+  @inside.sum(row => row.count(is_inside => is_inside))
+}
+
+// How many cells are inside the boundary, and have too few photographs.
+pub spec fn Survey.cells_lacking(self) -> Int {
+  range_list(0, @inside.size).sum(row => @lacking_in(row))
+}
+
+spec fn Survey.lacking_in(self, row: Int) -> Int {
+  is_inside = @inside.get(row) else return 0
+  range_list(0, is_inside.size)
+    .count(column => is_inside[column] and @counts[row][column] < @required_photos)
+}
 
 pub fn Survey.thin_cells(self) -> Int {
+  claim result == @cells_lacking()
+  claim (result == 0) == @passes()
+
   var thin = 0
   for row, counts in @counts {
     for column in 0..counts.size { thin += Int(@is_thin(row, column)) }

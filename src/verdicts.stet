@@ -16,6 +16,9 @@ pub fn Verdict.of(plan_name: Str, survey: Survey, flat: Opinion) -> Verdict {
   // **The older checker's opinion never changes the verdict over the terrain.**
   claim result.passes == survey.passes()
 
+  claim result.thin_cells == survey.cells_lacking() and (result.thin_cells == 0) == result.passes
+  claim result.cells_inside == survey.inside.sum(row => row.count_of(true))
+
   Verdict {
     plan_name,
     flat,
