@@ -1,9 +1,10 @@
 // Judges a flight plan over the terrain.
+import ./boundary
 import ./coverage { Counts, count_photos }
 import ./frame { Frame }
 import ./geometry { Cell, Point }
 import ./plan { Plan, RequiredPhotos }
-import ./terrain { Terrain }
+import ./terrain { Terrain, has_a_cell_for }
 
 // The grids go by row and then by column, as the terrain's does.
 pub type Survey {
@@ -63,6 +64,13 @@ pub fn Survey.of(terrain: Terrain, plan: Plan) -> Survey {
     }
   }
 
+  // **Nor does any spot inside the boundary go short,** whichever cells were found to be inside it.
+  claim if succeeds and result.passes() {
+    every spot: Point {
+      if plan.boundary.surrounds(spot) { is_photographed(spot, terrain, plan) }
+    }
+  }
+
   if not plan.boundary.corners.all(corner => terrain.extent().has(corner)) {
     fail NoVerdict.off_the_grid
   }
@@ -91,7 +99,24 @@ pub fn Survey.of(terrain: Terrain, plan: Plan) -> Survey {
     counted_means_shown(cell, plan.frames(), plan.required_photos)
   }
 
+  prove every spot: Point {
+    if survey.passes() and plan.boundary.surrounds(spot) { is_photographed(spot, terrain, plan) }
+  } by {
+    boundary.stays_within(plan.boundary, terrain.extent(), spot)
+    has_a_cell_for(terrain, spot)
+    (row, column) = (terrain.row_at(spot), terrain.column_at(spot))
+    prove survey.inside[row][column]
+    prove not survey.is_thin(row, column)
+    counted_means_shown(terrain.cell(row, column), plan.frames(), plan.required_photos)
+  }
+
   survey
+}
+
+// Whether the spot's height is known, and it shows in as many photographs as the plan requires.
+spec fn is_photographed(spot: Point, terrain: Terrain, plan: Plan) -> Bool {
+  terrain.height_at(spot) is some(height)
+    and plan.photos.count(photo => photo.frame.shows(spot, height)) >= plan.required_photos
 }
 
 spec fn every_spot_is_shown(cell: Cell, frames: [Frame], times: Int) -> Bool {

@@ -40,3 +40,23 @@ proof fn center_decides(closed: [Edge], area: Rectangle, spot: Point) {
     == times_into(closed, spot_row) - times_into(closed, center_row)
   prove closed.sum(edge => edge.winding(center)) == times_around(closed, center)
 }
+
+// A boundary surrounds nothing outside a rectangle that has all of its corners.
+pub proof fn stays_within(boundary: Boundary, extent: Rectangle, spot: Point) {
+  require boundary.surrounds(spot), every corner in boundary.corners { extent.has(corner) }
+  claim extent.owns(spot)
+
+  outline = boundary.outline()
+  prove every edge in outline { extent.has(edge.from) and extent.has(edge.to) }
+  if spot.east < extent.west {
+    prove every edge in outline {
+      edge.passes(spot) == Int(edge.to.north > spot.north) - Int(edge.from.north > spot.north)
+    } by {
+      edges.passes_beside(edge, spot)
+    }
+
+    goes_full_circle(boundary, point => Int(point.north > spot.north))
+  } else if not extent.owns(spot) {
+    prove every edge in outline { edge.passes(spot) == 0 } by { edges.passes_beside(edge, spot) }
+  }
+}

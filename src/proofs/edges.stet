@@ -76,7 +76,7 @@ proof fn ends_apart(edges: [Edge], f: fn(Point) -> Int) {
     == edges.map(edge => edge.to).sum(f) - edges.map(edge => edge.from).sum(f)
 }
 
-proof fn passes_beside(edge: Edge, spot: Point) {
+pub proof fn passes_beside(edge: Edge, spot: Point) {
   claim if spot.east < min(edge.from.east, edge.to.east) {
     edge.passes(spot) == Int(edge.to.north > spot.north) - Int(edge.from.north > spot.north)
   }
