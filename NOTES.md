@@ -6,6 +6,10 @@
   The cost is that cells which are large beside a footprint can fail a plan that a finer grid passes.
 - **Which cells are inside the boundary?** Every cell with any area inside it, so that a narrow
   corridor can't slip between the centers. A cell that it only touches is outside.
+- **Which heights are unknown?** The grid's `NODATA_value`, and any that no land has: -500 m or
+  lower, and 9,000 m or higher. That catches markers that the header doesn't name. The cost is that a
+  seabed, or a site whose local datum is far from sea level, shows as holes until it's shifted. An
+  unnamed marker that could be land, such as 0 or -99, can't be told from ground.
 - **Does a ridge hide the ground behind it?** No. The spec counts frames that contain a cell, so
   lines of sight aren't traced, and nobody checks that the aircraft clears the ground.
 - **Which photographs are "on either side"?** The one whose frame comes nearest to showing a gap's
@@ -25,8 +29,9 @@
 - Lengths are rounded to a micrometer, and a frame's edge counts as inside it.
 - To keep the arithmetic exact, positions are within 100,000 km of 0, heights within 1,000 km, cells
   at least 1 mm wide, focal lengths 1 mm to 10 m, and a sensor's sides 0.001 mm to 1 m.
-- A cell with no height (`NODATA_value`, or -9999 if the grid names none) has a count of 0. So does
-  one that's level with every camera, or above them.
+- A cell with no height has a count of 0. So does one that's level with every camera, or above them.
+- A height matches `NODATA_value` if they're the same as 32-bit floats. Any other that's more than
+  1,000 km from 0, or isn't a number, has the grid refused.
 - A boundary that crosses itself includes all the ground that it winds around.
 - Where an outline doubles back along itself, as in a spike, that stretch puts no cell inside it.
 - A plan that names two photographs alike is refused. Two at one position both count.

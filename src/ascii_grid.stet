@@ -1,10 +1,12 @@
 // Reads an Esri ASCII grid (.asc), which most mapping tools can export. It has a header of names
 // and values, and then the heights, row by row from the north.
-import ./geometry { Coordinate, Height, from_meters }
+import ./geometry { Coordinate, Height, from_meters, meter }
 import ./terrain { CellSize, Terrain }
 
-// The format's own marker for a hole, for a file that names none.
-const default_no_data = "-9999"
+// Dry land runs from about -440 m to 8,849 m. A height beyond these limits can only be a marker for
+// a hole, such as -9999 or -32768, even if the header doesn't name it.
+const below_all_land = -500 * meter
+const above_all_land = 9000 * meter
 
 type Key = ncols | nrows | xllcorner | xllcenter | yllcorner | yllcenter | cellsize | nodata_value
 type Header { values: Map<Key, Text> = Map() }
@@ -12,6 +14,11 @@ type Header { values: Map<Key, Text> = Map() }
 pub data GridError { message: Text }
 
 pub fn read(text: Str) -> Terrain {
+  // **A marker that the header doesn't name is never taken for ground.**
+  claim if succeeds {
+    every row in result.heights, height in row { could_be_land(height) }
+  }
+
   lines = text.trim_prefix("\u{feff}").lines()
   var header = Header {}, first_row = 0
   while first_row < lines.size and header.add(lines[first_row]) { first_row += 1 }
@@ -22,16 +29,19 @@ pub fn read(text: Str) -> Terrain {
     else fail GridError { message: "cellsize must be at least 0.001 m" }
   west = header.edge(:xllcorner, :xllcenter, cell_size)
   south = header.edge(:yllcorner, :yllcenter, cell_size)
-  no_data = header.values.get(:nodata_value) else default_no_data
+  no_data = header.values.get(:nodata_value).map(word => Marker { word, number: word.to_float() })
 
   // The header's sizes aren't trusted for an allocation, and a row may be wrapped over lines.
   var heights = List<List<Height?>>(), row = List<Height?>()
-  no_data_number = no_data.to_float()
   for index in first_row..lines.size {
+    invariant every height in row { could_be_land(height) }
+    invariant every done in heights, height in done { could_be_land(height) }
+
     for word in lines[index].words() {
-      number = word.to_float()
-      is_hole = word == no_data or (number is not none and number == no_data_number)
-      row.push(if is_hole { none } else { to_height(number) else fail bad_height(index + 1, word) })
+      invariant every height in row { could_be_land(height) }
+      invariant every done in heights, height in done { could_be_land(height) }
+
+      row.push(read_height(word, no_data, index + 1))
       if row.size == columns { heights.push(replace(edit row, [])) }
     }
   }
@@ -44,6 +54,28 @@ pub fn read(text: Str) -> Terrain {
   }
 
   Terrain.of(west, south, cell_size, heights) else fail too_far()
+}
+
+spec fn could_be_land(height: Height?) -> Bool {
+  if height is some(known) { -500 * meter < known < 9000 * meter }
+}
+
+// The header's NODATA_value. Some tools write it with more digits in the header than in the grid,
+// or with fewer, so it's compared as the 32-bit float that they hold it in.
+data Marker { word: Text, number: F64? }
+
+fn Marker.matches(self, word: Str, number: F64?) -> Bool {
+  word == @word or (@number is some(own) and number is some(other) and F32(own) == F32(other))
+}
+
+// Returns none for a hole.
+fn read_height(word: Str, no_data: Marker?, line: Int) -> Height? {
+  claim if succeeds { could_be_land(result) }
+
+  number = word.to_float()
+  if no_data is some(marker) and marker.matches(word, number) { return none }
+  height = to_height(number) else fail bad_height(line, word)
+  if below_all_land < height < above_all_land { height } else { none }
 }
 
 fn to_height(meters: F64?) -> Height? { Height.of(try from_meters(try meters)) }

@@ -28,10 +28,43 @@ test "a hole has no height, however it's marked" {
     ("NODATA_value -32768\n", "-32768.0"),
     ("NODATA_value -3.4028235e+38\n", "-3.4028235e38"),
     ("NODATA_value nan\n", "nan"),
+    ("NODATA_value 0\n", "-0.0"),
+    ("NODATA_value -99.9\n", "-99.90000152587890625"),
+    ("NODATA_value -3.4028234663852886e+38\n", "-3.4028235e+38"),
   )
   terrain = read("{header}{marker}{hole} 2.5 3\n4 5 6\n")
   expect terrain.cell(0, 0) == Cell { area: square(100, 210, 10), height: none }
   expect terrain.cell(0, 1).height == 5 * meter / 2
+}
+
+test "a marker is a hole even if the header names another, or none" {
+  marker = each("", "NODATA_value -32768\n", "NODATA_value 0\n", "NODATA_value nan\n")
+  hole = each("-9999", "-9999.0", "-32768", "-32767", "-99999", "-999", "-500", "9999", "65535")
+  expect read("{header}{marker}{hole} 2 3\n4 5 6\n").cell(0, 0).height is none
+}
+
+test "the lowest and highest land are ground" {
+  expect read(header + "-499.999999 -440 -1\n0 8849 8999.999999\n").heights
+    == [[-500 * meter + 1, -440 * meter, -meter], [0, 8849 * meter, 9000 * meter - 1]]
+}
+
+type Centimeters = Int where -49_999 <= it <= 899_999
+
+test "each height and hole lands in its own cell, however the lines are wrapped" (
+  grid: [[Centimeters?; 3]; 2],
+  ends_line: [Bool; 6],
+) {
+  var text = header + "NODATA_value 1e20\n"
+  for at in 0..6 {
+    text.add(grid[at / 3][at % 3].map(height => "{height}e-2") else "1.0e+20")
+    text.add(if ends_line[at] { "\n" } else { " " })
+  }
+
+  terrain = read(text)
+  for at in 0..6 {
+    (row, column) = (at / 3, at % 3)
+    expect terrain.heights[row][column] == grid[row][column].map(height => height * meter / 100)
+  }
 }
 
 test "a damaged grid is refused" {
@@ -45,12 +78,14 @@ test "a damaged grid is refused" {
   expect problem(header.replace("size 10", "size 0.0003")) == "cellsize must be at least 0.001 m"
   expect problem(header.replace("200", "1e9"))
     == "yllcorner must be a number of meters, within 100,000 km of 0"
+  expect problem(header.replace("xllcorner 100", "xllcenter -1e8"))
+    == "the grid must lie within 100,000 km of 0"
   expect problem(header.replace("100", "99999999") + "1 2 3 4 5 6")
     == "the grid must lie within 100,000 km of 0"
 }
 
 test "a height must be a number in range" {
-  word = each("x", "nan", "inf", "1,5", "1000001")
+  word = each("x", "nan", "inf", "1,5", "1000001", "-3.4e38")
   expect problem("{header}1 2 3\n4 {word} 6")
     == "line 7: expected a height within 1,000 km of 0, but found {word}"
 }

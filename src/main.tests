@@ -1,5 +1,5 @@
 // These tests run the real main on a simulated machine.
-import server/scenarios { CommandResult, run_command, start_command }
+import server/scenarios { CommandResult, run_command, start_command, write_file }
 
 // A strip 100 m long and 20 m wide, with a ridge across it.
 const ridge = """
@@ -89,6 +89,18 @@ test "one plan with a gap fails the run" with scenarios {
   with_tool(() => {
     expect run_command("ridge.asc low.json high.json")
       == CommandResult { exit_code: 1, stdout: report }
+  })
+}
+
+test "a hole that the header doesn't name fails the plan" with scenarios {
+  (header, hole) = each(("cellsize 10\nNODATA_value -32768", "-9999"), ("cellsize 10", "-32768"))
+  with_tool(() => {
+    write_file("hole.asc", ridge.replace("cellsize 10", header).replace("60", hole))
+    result = run_command("hole.asc high.json")
+    expect result.exit_code == 1 and result.stdout.contains("FAIL     1 of 20\n")
+    expect result.stdout.ends_with(
+      "1 cell with no height in the grid, starting at east 55, north 5\n"
+    )
   })
 }
 
