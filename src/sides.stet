@@ -1,6 +1,7 @@
 // Finds the photographs on either side of a thinly covered cell: those that should have met over
 // it.
-import ./geometry { Cell, Direction, Height, Point, Rectangle, meter, to_meters, unit }
+import ./frame { FocalLength }
+import ./geometry { Cell, Direction, Height, Point, Rectangle, meter, unit }
 import ./plan { Photo }
 
 // A photograph whose frame stops short of a cell.
@@ -51,20 +52,21 @@ fn alignment(a: Miss, b: Miss) -> F64 {
 // Gives a Miss for each of the frame's two axes that it falls short on.
 fn misses_of(photo: Photo, area: Rectangle, height: Height) -> List<Miss> {
   frame = photo.frame
-  scale = to_meters(max(frame.altitude - height, 0)) / F64(2 * frame.camera.focal_length)
+  depth = max(frame.altitude - height, 0)
   offsets = area.corners().map(corner => frame.offset_to(corner))
   along = overhang(
     offsets.map(offset => offset.ahead),
-    reach: scale * F64(frame.camera.sensor_along),
+    span: i128(depth) * frame.camera.sensor_along * unit,
+    focal_length: frame.camera.focal_length,
     axis: frame.heading,
   )
   across = overhang(
     offsets.map(offset => offset.right),
-    reach: scale * F64(frame.camera.sensor_across),
+    span: i128(depth) * frame.camera.sensor_across * unit,
+    focal_length: frame.camera.focal_length,
     axis: frame.heading.turned_right(),
   )
 
-  // The frame is known to miss, so the worse axis counts even if rounding says that it fits.
   (worse, better) = if along.meters >= across.meters { (along, across) } else { (across, along) }
   is_squarely_beside = better.meters <= 0.0
   shortfall = max(worse.meters, 0.0).hypot(max(better.meters, 0.0))
@@ -81,10 +83,12 @@ fn misses_of(photo: Photo, area: Rectangle, height: Height) -> List<Miss> {
 // How far a cell sticks out of a frame on one axis, and which way the frame lies from it.
 data Overhang { meters: F64, side: Direction }
 
-fn overhang(corners: [i128], reach: F64, axis: Direction) -> Overhang {
-  farthest = corners.max_by(offset => offset.abs()) else panic("a cell has corners")
+// `span` is the frame's length on that axis, times the focal length and `unit`. Subtracting before
+// anything is rounded keeps a frame that's flush with the cell from seeming to fall short.
+fn overhang(corners: [i128], span: i128, focal_length: FocalLength, axis: Direction) -> Overhang {
+  farthest = corners.map(offset => offset.abs()).max() else panic("a cell has corners")
   Overhang {
-    meters: F64(farthest.abs()) / F64(unit * meter) - reach,
-    side: if farthest > 0 { axis.reversed() } else { axis },
+    meters: F64(2 * focal_length * farthest - span) / F64(i128(2 * focal_length) * unit * meter),
+    side: if corners.sum() > 0 { axis.reversed() } else { axis },
   }
 }

@@ -1,5 +1,6 @@
+import random
 import ./frame { Frame }
-import ./samples { frame_at, plan_of, square }
+import ./samples { frame_at, plan_of, point, square }
 
 // Describes the photographs beside a 10 m cell that's centered on the origin. From an altitude of
 // 100 m, a frame reaches 25 m along its line and 50 m across it.
@@ -56,4 +57,136 @@ test "only photographs that miss the cell are named, once each" (shots: List<(i8
   named = either_side(photos, cell.area, 0)
   expect named.is_empty() == missing.is_empty()
   expect missing.count(photo => named.any(miss => miss.name == photo.name)) == named.size
+}
+
+test "a frame whose edge is flush with the cell's is squarely beside it" {
+  area = square(-5, -5, 10)
+  for reach in 6..200 {
+    plan = plan_of(area, 1, [frame_at(-1000, reach - 5, altitude: 4 * reach)])
+    expect either_side(plan.photos, area, 0).map(miss => miss.is_squarely_beside) == [true]
+  }
+}
+
+// The rest of this file checks the choice against a model, which uses degrees and trigonometry.
+data Shot { east: i8, north: i8, altitude: u8, heading: Heading }
+type Heading = Int where 0 <= it < 360
+
+// A way in which a photograph falls short. `bearing` is from the cell toward its frame.
+data Lack { name: Text, camera: Point, bearing: Int, shortfall: F64, is_square: Bool }
+
+// In meters. It allows for a Direction's rounding, at a few hundred meters from the camera.
+const slack = 1e-6
+
+// The cell is 10 m wide, and centered on the origin.
+fn lacks_of(name: Str, shot: Shot, height: Int) -> List<Lack> {
+  depth = F64(max(shot.altitude - height, 0))
+  var short_sides = List<(Int, F64)>()
+  for (axis, reach) in [(Int(shot.heading), depth / 4.0), (shot.heading + 90, depth / 2.0)] {
+    (sin, cos) = (F64(axis).to_radians().sin(), F64(axis).to_radians().cos())
+    ahead = F64(shot.east) * sin + F64(shot.north) * cos
+    short = ahead.abs() + 5.0 * (sin.abs() + cos.abs()) - reach
+    if short > slack {
+      short_sides.push((if ahead > -slack { axis } else { axis + 180 }, short))
+    }
+  }
+
+  short_sides.map(((bearing, _)) => Lack {
+    name,
+    camera: point(shot.east, shot.north),
+    bearing: bearing % 360,
+    shortfall: short_sides.map(((_, short)) => short * short).sum().sqrt(),
+    is_square: short_sides.size == 1,
+  })
+}
+
+fn Lack.matches(self, miss: Miss) -> Bool {
+  bearing = F64(miss.side.east).atan2(F64(miss.side.north)).to_degrees().round()
+  miss.name == @name
+    and miss.camera == @camera
+    and bearing.to_int_clamped(-180, 180).floor_mod(360) == @bearing
+    and (miss.shortfall - @shortfall).abs() < slack
+    and miss.is_squarely_beside == @is_square
+}
+
+fn Lack.degrees_from(self, other: Lack) -> Int {
+  180 - ((@bearing - other.bearing).abs() - 180).abs()
+}
+
+fn Lack.is_opposite(self, other: Lack) -> Bool { @degrees_from(other) >= 135 }
+fn Lack.is_crosswise(self, other: Lack) -> Bool { 45 < @degrees_from(other) < 135 }
+
+fn Lack.beats(self, other: Lack) -> Bool {
+  if @is_square != other.is_square { @is_square } else { @shortfall < other.shortfall - slack }
+}
+
+// There are several if they tie.
+fn nearest_of(lacks: [Lack]) -> List<Lack> {
+  lacks.filter(lack => not lacks.any(other => other.beats(lack)))
+}
+
+// The start, with each photograph that's nearest from the opposite side.
+fn pairs_from(start: Lack, lacks: [Lack]) -> List<List<Lack>> {
+  nearest_of(lacks.filter(lack => lack.is_opposite(start))).map(other => [start, other])
+}
+
+fn width(pair: [Lack]) -> F64 { pair[0].shortfall + pair[1].shortfall }
+
+fn narrowest(pairs: [List<Lack>]) -> List<List<Lack>> {
+  pairs.filter(pair => not pairs.any(other => width(other) < width(pair) - 2.0 * slack))
+}
+
+// Every answer that NOTES.md allows. There's just one, unless photographs tie.
+fn right_answers(lacks: [Lack]) -> List<List<Lack>> {
+  if lacks.is_empty() { return [[]] }
+
+  var answers = List<List<Lack>>()
+  for nearest in nearest_of(lacks) {
+    own = pairs_from(nearest, lacks)
+    crosswise = nearest_of(lacks.filter(lack => lack.is_square and lack.is_crosswise(nearest)))
+    var choices = crosswise.map(start => own + pairs_from(start, lacks))
+    if choices.is_empty() { choices.push(own) }
+    for pairs in choices {
+      if pairs.is_empty() { answers.push([nearest]) } else { answers.append(narrowest(pairs)) }
+    }
+  }
+
+  answers
+}
+
+fn agrees_with_model(shots: [Shot], height: Int) -> Bool {
+  area = square(-5, -5, 10)
+  frames = shots.map(shot => frame_at(shot.east, shot.north, shot.altitude, shot.heading))
+  photos = plan_of(area, 1, frames).photos
+  var lacks = List<Lack>()
+  for i, shot in shots { lacks.append(lacks_of(photos[i].name, shot, height)) }
+
+  named = either_side(photos, area, height * meter)
+  right_answers(lacks).any(answer => {
+    answer.size == named.size and every i in 0..named.size { answer[i].matches(named[i]) }
+  })
+}
+
+type Shots = List<Shot> where it.size <= 12
+
+test "the nearest photographs from opposite sides are named, with their shortfalls" (
+  shots: Shots,
+  height: i8,
+) {
+  expect agrees_with_model(shots, height)
+}
+
+// Generated numbers are mostly small or extreme, so few of them give a near miss.
+test "the same holds for flights that nearly cover the cell" (seed: u64) {
+  var rng = random.new(seed)
+  for _ in 0..10 {
+    (first, turn) = (rng.below(360), rng.choice([1, 45, 90, 180]) else panic("there are four"))
+    shots = List.filled_by(rng.below(12), _ => Shot {
+      east: i8(rng.below(161) - 80),
+      north: i8(rng.below(161) - 80),
+      altitude: u8(80 + rng.below(60)),
+      heading: (first + turn * rng.below(360)) % 360,
+    })
+
+    expect agrees_with_model(shots, height: rng.below(60) - 20)
+  }
 }
