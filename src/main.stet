@@ -51,6 +51,14 @@ fn read_terrain(file: cli.File) -> Terrain {
 data Judged { verdict: Verdict, details: Text }
 
 fn judge(terrain: Terrain, file: cli.File, options: Options) -> Judged {
+  // **The verdict is that of the one survey, over this terrain,** whatever the older checker says.
+  claim Survey.of.calls.size <= 1
+  claim before Survey.of(ground, flight) { ground == terrain and plan.read returned flight }
+  claim succeeds == (Survey.of returned _)
+  claim if succeeds {
+    any Survey.of returned survey { result.verdict.passes == survey.passes() }
+  }
+
   text = read_text(file)
   flight = plan.read(text) catch e { fail BadInput { message: "{file}: {e.message}" } }
   survey = Survey.of(terrain, flight) catch e { fail BadInput { message: "{file}: {e.message}" } }
@@ -68,6 +76,22 @@ fn judge(terrain: Terrain, file: cli.File, options: Options) -> Judged {
 fn complain(message: Str) { _ = io.report(0, "overlap: {system.unquoted_line(message)}") }
 
 fn run(options: Options) -> Exit {
+  // **The exit code is 0 only if every plan was judged, and passed.**
+  claim if result is :all_pass {
+    judge.calls.size == options.plans.size
+      and not (judge failed _)
+      and every judge returned each { each.verdict.passes }
+  }
+
+  claim if result is :some_fail {
+    any judge returned each { not each.verdict.passes }
+  }
+
+  claim if result is :bad_input { read_terrain failed _ or judge failed _ }
+  claim before judge(ground, file, _) {
+    read_terrain returned ground and identical(file, options.plans[judge.calls.size])
+  }
+
   terrain = read_terrain(options.terrain) catch e {
     complain(e.message)
     return :bad_input

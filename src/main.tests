@@ -47,6 +47,7 @@ fn with_tool(scene: fn()) {
       ("wide.json", wide),
       ("strict.json", strict),
       ("odd.json", odd),
+      ("twice.json", high.replace("p2", "p1")),
     ],
     scene,
   )
@@ -128,10 +129,21 @@ test "a plan passes even if the old checker rejects it, or breaks" with scenario
   })
 }
 
+test "a plan with a gap fails even if the old checker rejects it, or breaks" with scenarios {
+  (overlap, opinion) = each(("80", "rejected"), (`"most"`, "no verdict"))
+  low = flight(altitude: 130, spacing: 20)
+  with_tool(() => {
+    write_file("low.json", low.replace(`"lines"`, "\"forward_overlap\": {overlap}, \"lines\""))
+    result = run_command("ridge.asc low.json")
+    expect result.exit_code == 1 and result.stdout.contains("{opinion.pad_end(13)}FAIL     1 of 20")
+  })
+}
+
 test "a plan that can't be judged is reported, and the others are still judged" with scenarios {
   (file, problem) = each(
     ("missing.json", "no such file or folder"),
     ("wide.json", "the boundary goes outside the elevation grid"),
+    ("twice.json", "p1 is listed twice"),
   )
   stderr = "overlap: {file}: {problem}\n"
   with_tool(() => {

@@ -1,4 +1,4 @@
-// These call the real Python.
+// These call the real Python, unless they set its answer.
 import ./samples { plan_of, square, terrain_of }
 
 const plan_json = `
@@ -30,4 +30,12 @@ test "there's no opinion without heights, or if Python raises an exception" {
 
 test "a plan may begin with a byte-order mark" {
   expect opinion("\u{feff}{plan_json}", [[0, 0], [0, 0]]) is :given(_)
+}
+
+test "there's no opinion if the call is interrupted, or its answer is broken" {
+  OldChecker.check.answer_next(each(:timed_out, :canceled))
+  expect opinion(plan_json, [[0, 0], [0, 0]]) == :unavailable("it was interrupted")
+
+  OldChecker.check.answer_next(:malformed)
+  expect opinion(plan_json, [[0, 0], [0, 0]]) == :unavailable("its answer made no sense")
 }
