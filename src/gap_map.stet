@@ -13,8 +13,15 @@ pub type MapSize = Int where it >= 1
 // The part of the grid that's drawn. A square is `step` cells on a side.
 data Layout { corner: Place, rows: Int, columns: Int, step: Int }
 
+spec fn Layout.puts(self, row: Int, column: Int, square: Place) -> Bool {
+  square.row * @step <= row - @corner.row < (square.row + 1) * @step
+    and square.column * @step <= column - @corner.column < (square.column + 1) * @step
+}
+
 // Draws the cells inside the boundary, with at most `size` squares on a side.
 pub fn draw(terrain: Terrain, plan: Plan, survey: Survey, gaps: [Gap], size: MapSize) -> Text {
+  proved require terrain.fits(survey.inside)
+
   layout = Layout.around(survey, size)
   labels = labels_for(terrain, plan, gaps, layout)
   var text = ""
@@ -39,8 +46,20 @@ pub fn draw(terrain: Terrain, plan: Plan, survey: Survey, gaps: [Gap], size: Map
 }
 
 fn Layout.around(survey: Survey, size: MapSize) -> Layout {
+  // **No cell inside the boundary is off the map.**
+  claim every row in 0..survey.inside.size, column in 0..survey.inside[row].size {
+    if survey.inside[row][column] {
+      0 <= row - result.corner.row < result.rows * result.step
+        and 0 <= column - result.corner.column < result.columns * result.step
+    }
+  }
+
   var top = Int.max_value(), left = Int.max_value(), bottom = 0, right = 0
   for row, cells in survey.inside {
+    invariant every r in 0..row, c in 0..survey.inside[r].size {
+      if survey.inside[r][c] { top <= r < bottom and left <= c < right }
+    }
+
     first = cells.find(true) else continue
     last = cells.find_last_where(is_inside => is_inside) else panic("the row has a first")
     top = min(top, row)
@@ -60,6 +79,15 @@ fn Layout.around(survey: Survey, size: MapSize) -> Layout {
 
 // A square shows its worst cell, so that shrinking the map never hides a gap.
 fn symbol(terrain: Terrain, survey: Survey, layout: Layout, square: Place) -> Char {
+  proved require terrain.fits(survey.inside)
+
+  // **A square with a thin cell is never drawn as covered, or left blank.**
+  claim every row in 0..terrain.rows(), column in 0..terrain.columns {
+    if layout.puts(row, column, square) and survey.is_thin(row, column) {
+      result != '.' and result != ' '
+    }
+  }
+
   top = layout.corner.row + square.row * layout.step
   left = layout.corner.column + square.column * layout.step
   var fewest: Int? = none

@@ -14,22 +14,41 @@ pub data Place { row: Int, column: Int }
 
 // The largest gap comes first. Those of one size go from north to south.
 pub fn find(terrain: Terrain, survey: Survey) -> List<Gap> {
+  proved require terrain.fits(survey.inside)
+
+  // **The gaps add up to the thin cells,** so none is lost or counted twice.
+  claim result.sum(gap => gap.cells) == survey.cells_lacking()
+
   var is_waiting = List.filled_by(terrain.rows(), row => {
     List.filled_by(terrain.columns, column => survey.is_thin(row, column))
   })
 
   var gaps = List<Gap>()
+  prove every row in 0..terrain.rows() { is_waiting[row].count_of(true) == survey.lacking_in(row) }
+  prove waiting(is_waiting) == survey.cells_lacking()
   for row in 0..terrain.rows() {
+    invariant terrain.fits(is_waiting)
+    invariant gaps.sum(gap => gap.cells) + waiting(is_waiting) == survey.cells_lacking()
+    invariant every r in 0..row, c in 0..terrain.columns { not is_waiting[r][c] }
+
     for column in 0..terrain.columns {
+      invariant terrain.fits(is_waiting)
+      invariant gaps.sum(gap => gap.cells) + waiting(is_waiting) == survey.cells_lacking()
+      invariant every r in 0..row, c in 0..terrain.columns { not is_waiting[r][c] }
+      invariant every c in 0..column { not is_waiting[row][c] }
+
       if is_waiting[row][column] {
         gaps.push(take_gap(edit is_waiting, terrain, survey, Place { row, column }))
       }
     }
   }
 
+  prove every cells in is_waiting { cells.count_of(true) == 0 }
   gaps.sort_by(gap => -gap.cells)
   gaps
 }
+
+spec fn waiting(is_waiting: [List<Bool>]) -> Int { is_waiting.sum(row => row.count_of(true)) }
 
 fn take_gap(
   edit is_waiting: List<List<Bool>>,
@@ -37,16 +56,32 @@ fn take_gap(
   survey: Survey,
   start: Place,
 ) -> Gap {
+  proved require terrain.fits(is_waiting)
+  proved require 0 <= start.row < terrain.rows(), 0 <= start.column < terrain.columns
+  proved require is_waiting[start.row][start.column]
+
+  claim terrain.fits(is_waiting) and not is_waiting[start.row][start.column]
+  claim result.cells + waiting(is_waiting) == waiting(old is_waiting)
+  claim every r in 0..terrain.rows(), c in 0..terrain.columns {
+    if is_waiting[r][c] { (old is_waiting)[r][c] }
+  }
+
   is_hole = terrain.heights[start.row][start.column] is none
   var gap = Gap { cells: 0, worst: start }, queue = Deque<Place>()
   is_waiting[start.row][start.column] = false
   queue.push_back(start)
   while queue.pop_front() is some(place) {
+    invariant gap.cells + queue.size + waiting(is_waiting) == waiting(old is_waiting)
+
     gap.cells += 1
     if not is_hole and is_worse(terrain, survey, place, gap.worst) { gap.worst = place }
 
     for row in max(place.row - 1, 0)..min(place.row + 2, terrain.rows()) {
+      invariant gap.cells + queue.size + waiting(is_waiting) == waiting(old is_waiting)
+
       for column in max(place.column - 1, 0)..min(place.column + 2, terrain.columns) {
+        invariant gap.cells + queue.size + waiting(is_waiting) == waiting(old is_waiting)
+
         if is_waiting[row][column] and (terrain.heights[row][column] is none) == is_hole {
           is_waiting[row][column] = false
           queue.push_back(Place { row, column })

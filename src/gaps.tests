@@ -1,3 +1,4 @@
+import random
 import ./samples { frame_at, plan_of, square, terrain_of }
 
 // Over a 4 by 4 grid, one camera sees ground up to 320 m and the other up to 920 m, at least.
@@ -39,4 +40,50 @@ test "every thin cell is in one gap" (grid: [[Ground; 4]; 4]) {
   expect gaps.sum(gap => gap.cells) == survey.thin_cells()
   expect gaps.all(gap => grid[gap.worst.row][gap.worst.column] != :low)
   expect gaps.is_empty() == survey.passes()
+}
+
+// A slow model. Each thin cell starts with its own label, and takes any lower one from a neighbor
+// of its kind until none changes. So the groups come out from north to south.
+fn groups_of(terrain: Terrain, survey: Survey) -> List<List<Place>> {
+  thin = List
+    .filled_by(16, at => Place { row: at / 4, column: at % 4 })
+    .filter(place => survey.is_thin(place.row, place.column))
+  is_hole = thin.map(place => terrain.heights[place.row][place.column] is none)
+  var labels = List.filled_by(thin.size, i => i)
+  for _ in thin {
+    for i, a in thin {
+      for j, b in thin {
+        touches = (a.row - b.row).abs() <= 1 and (a.column - b.column).abs() <= 1
+        if touches and is_hole[i] == is_hole[j] { labels[i] = min(labels[i], labels[j]) }
+      }
+    }
+  }
+
+  var groups = Map<Int, List<Place>>()
+  for i, place in thin { groups.get_or_insert(labels[i], []).push(place) }
+  groups.values()
+}
+
+test "each gap is one touching group, named by its worst cell" (seed: u64) {
+  var rng = random.new(seed)
+  choices = [0, 0, 0, 0, 0, 500, 600, 930, 950, 990, -9999]
+  heights = List.filled_by(4, _ => List.filled_by(4, _ => choices[rng.below(choices.size)]))
+  terrain = terrain_of(heights)
+  survey = survey_of(terrain)
+  gaps = find(terrain, survey)
+  groups = groups_of(terrain, survey).sorted_by(group => -group.size)
+  expect gaps.map(gap => gap.cells) == groups.map(group => group.size)
+
+  for i, gap in gaps {
+    (row, column) = (gap.worst.row, gap.worst.column)
+    expect groups[i].has(gap.worst)
+    for other in groups[i] {
+      (own_count, other_count) =
+        (survey.counts[row][column], survey.counts[other.row][other.column])
+      expect own_count <= other_count
+      if own_count == other_count {
+        expect heights[row][column] >= heights[other.row][other.column]
+      }
+    }
+  }
 }

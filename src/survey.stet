@@ -149,7 +149,7 @@ pub spec fn Survey.cells_lacking(self) -> Int {
   range_list(0, @inside.size).sum(row => @lacking_in(row))
 }
 
-spec fn Survey.lacking_in(self, row: Int) -> Int {
+pub spec fn Survey.lacking_in(self, row: Int) -> Int {
   is_inside = @inside.get(row) else return 0
   range_list(0, is_inside.size)
     .count(column => is_inside[column] and @counts[row][column] < @required_photos)
