@@ -47,3 +47,42 @@ test "whatever the file's types allow can be converted" (file: PlanFile) {
     return
   }
 }
+
+test "every photograph and corner in the file is read once, in order" (file: PlanFile) {
+  // Generated names often repeat, which would have the plan refused.
+  var named = copy file, listed = List<(PhotoEntry, F64)>()
+  for edit line in named.lines {
+    for edit photo in line.photos {
+      photo.name = "p{listed.size}"
+      listed.push((photo, line.heading))
+    }
+  }
+
+  plan = read(json.encode(named))
+  expect plan.required_photos == file.required_photos
+  expect plan.boundary.corners.size == file.boundary.size
+  for i, (east, north) in file.boundary {
+    corner = plan.boundary.corners[i]
+    expect is_about(corner.east, east) and is_about(corner.north, north)
+  }
+
+  expect plan.photos.map(photo => photo.name) == listed.map(((photo, _)) => photo.name)
+  for i, (photo, heading) in listed {
+    Frame { camera, position, altitude, heading: way } = plan.photos[i].frame
+    expect is_about(position.east, photo.east) and is_about(position.north, photo.north)
+    expect is_about(altitude, photo.altitude)
+    expect is_about(camera.focal_length, file.camera.focal_length_mm / 1000.0)
+    expect is_about(camera.sensor_along, file.camera.sensor_along_mm / 1000.0)
+    expect is_about(camera.sensor_across, file.camera.sensor_across_mm / 1000.0)
+
+    // The proofs take a Direction to be of unit length. A shorter one would widen every frame.
+    expect (F64(way.east).hypot(F64(way.north)) - 1e9).abs() < 1.0
+    turn = F64(way.east).atan2(F64(way.north)) - heading.to_radians()
+    expect turn.sin().abs() < 1e-9 and turn.cos() > 0.0
+  }
+}
+
+// Half a micrometer is for rounding, and the rest for a float's own error at 100,000 km.
+fn is_about(micrometers: Int, meters: F64) -> Bool {
+  (F64(micrometers) - meters * 1e6).abs() <= 0.52
+}
