@@ -50,3 +50,10 @@ test "a photograph's name can't control the terminal" {
 
   expect side_line(miss) == "  to the north: a\u{fffd}[2J, whose frame is 0.1 m short\n"
 }
+
+test "a shortfall is rounded up, but not for a float's noise" {
+  (shortfall, shown) = each((2.41, "2.5"), (2.400001, "2.5"), (2.4000000001, "2.4"), (0.0, "0.1"))
+  side = frame_at(0, 0, 0).heading
+  miss = Miss { name: "p1", camera: point(0, 0), side, shortfall, is_squarely_beside: true }
+  expect side_line(miss) == "  to the north: p1, whose frame is {shown} m short\n"
+}

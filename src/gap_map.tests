@@ -41,6 +41,30 @@ test "a count that needs two digits is a plus" {
   expect squares(terrain_of([[0]]), plan, 1) == expected
 }
 
+test "a camera's letter is where it stands, and is left off if that's beyond the map" {
+  (east, north, expected) = each(
+    (25, 55, ".a.\n. 0A"),
+    (45, 55, ". .a\n. 0A"),
+    (25, 35, ". .\n.a0A"),
+    (19, 55, ". .\n. 0A"),
+    (25, 61, ". .\n. 0A"),
+  )
+
+  // The survey is the middle of the grid, and has a peak in its southeast corner.
+  var heights = List.filled(8, List.filled(8, 0))
+  heights[5][5] = 990
+  terrain = terrain_of(heights)
+  plan = plan_of(square(20, 20, 40), 1, [frame_at(east, north, 1000)])
+  expect squares(terrain, plan, 2) == expected
+}
+
+test "a camera just off the grid isn't drawn on its edge" {
+  (east, north) = each((-1, 15), (5, 21))
+  terrain = terrain_of([[0, 0], [0, 990]])
+  plan = plan_of(terrain.extent(), 1, [frame_at(east, north, 1000)])
+  expect squares(terrain, plan, 2) == ". .\n. 0A"
+}
+
 type Index = Int where 0 <= it < 7
 
 test "a map of any size shows a single thin cell" (row: Index, column: Index, smaller_by: Index) {
