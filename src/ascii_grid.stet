@@ -38,7 +38,6 @@ pub fn read(text: Str) -> Terrain {
     invariant every done in heights, height in done { could_be_land(height) }
 
     for word in lines[index].words() {
-      invariant every height in row { could_be_land(height) }
       invariant every done in heights, height in done { could_be_land(height) }
 
       row.push(read_height(word, no_data, index + 1))

@@ -28,7 +28,6 @@ fn Boundary.edges(self) -> List<Edge> {
     to: @corners[(i + 1) % @corners.size],
   })
 
-  prove traced == @outline()
   proof outline_is_closed(self)
   cancel_retraced(traced)
 }

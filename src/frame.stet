@@ -77,6 +77,8 @@ proof fn corners_decide(frame: Frame, area: Rectangle, height: Int) {
       north = Point { east: spot.east, north: area.north }
       shows_between(frame, corners[0], south, corners[1], height)
       shows_between(frame, corners[3], north, corners[2], height)
+
+      // The spot lies between those two, on the south and north sides.
       shows_between(frame, south, spot, north, height)
     }
   }

@@ -77,11 +77,7 @@ fn take_gap(
     if not is_hole and is_worse(terrain, survey, place, gap.worst) { gap.worst = place }
 
     for row in max(place.row - 1, 0)..min(place.row + 2, terrain.rows()) {
-      invariant gap.cells + queue.size + waiting(is_waiting) == waiting(old is_waiting)
-
       for column in max(place.column - 1, 0)..min(place.column + 2, terrain.columns) {
-        invariant gap.cells + queue.size + waiting(is_waiting) == waiting(old is_waiting)
-
         if is_waiting[row][column] and (terrain.heights[row][column] is none) == is_hole {
           is_waiting[row][column] = false
           queue.push_back(Place { row, column })

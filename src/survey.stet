@@ -91,6 +91,7 @@ pub fn Survey.of(terrain: Terrain, plan: Plan) -> Survey {
         and plan.frames().count(frame => frame.contains(cell)) < plan.required_photos)
   }
 
+  // A frame that counts for a cell shows each of its spots.
   prove every cell: Cell {
     if plan.frames().count(frame => frame.contains(cell)) >= plan.required_photos {
       every_spot_is_shown(cell, plan.frames(), plan.required_photos)
@@ -99,6 +100,7 @@ pub fn Survey.of(terrain: Terrain, plan: Plan) -> Survey {
     counted_means_shown(cell, plan.frames(), plan.required_photos)
   }
 
+  // A surrounded spot is on the grid, so it has a cell, and that cell was found to be inside.
   prove every spot: Point {
     if survey.passes() and plan.boundary.surrounds(spot) { is_photographed(spot, terrain, plan) }
   } by {
@@ -106,7 +108,6 @@ pub fn Survey.of(terrain: Terrain, plan: Plan) -> Survey {
     has_a_cell_for(terrain, spot)
     (row, column) = (terrain.row_at(spot), terrain.column_at(spot))
     prove survey.inside[row][column]
-    prove not survey.is_thin(row, column)
     counted_means_shown(terrain.cell(row, column), plan.frames(), plan.required_photos)
   }
 

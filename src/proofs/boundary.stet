@@ -38,7 +38,6 @@ proof fn center_decides(closed: [Edge], area: Rectangle, spot: Point) {
 
   prove times_around(closed, spot) - times_around(closed, center)
     == times_into(closed, spot_row) - times_into(closed, center_row)
-  prove closed.sum(edge => edge.winding(center)) == times_around(closed, center)
 }
 
 // A boundary surrounds nothing outside a rectangle that has all of its corners.

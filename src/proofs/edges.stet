@@ -48,25 +48,15 @@ proof fn same_side(line: Line, low: Point, high: Point, spot: Point) {
 
   if low.north < high.north {
     (run, rise) = (high.east - low.east, high.north - low.north)
-    (x, y) = (spot.east - low.east, spot.north - low.north)
     prove line.east * rise == line.north * run
-    parallel(line.east, line.north, run, rise, x, y)
   }
 }
 
-proof fn parallel(a: Int, b: Int, run: Int, rise: Int, x: Int, y: Int) {
-  require b > 0, rise > 0, a * rise == b * run
-  claim (x * rise < run * y) == (x * b < a * y)
-
-  prove b * (run * y - x * rise) == rise * (a * y - x * b)
-}
-
+// What a list of edges gains in all depends only on where they start and end.
 proof fn same_ends(a: [Edge], b: [Edge], f: fn(Point) -> Int) {
   require have_same_ends(a, b)
   claim a.sum(edge => f(edge.to) - f(edge.from)) == b.sum(edge => f(edge.to) - f(edge.from))
 
-  permutation_sum(a.map(edge => edge.from), b.map(edge => edge.from), f)
-  permutation_sum(a.map(edge => edge.to), b.map(edge => edge.to), f)
   ends_apart(a, f)
   ends_apart(b, f)
 }
@@ -110,11 +100,10 @@ pub proof fn uncut_edge(edge: Edge, area: Rectangle, a: Point, b: Point) {
     return
   }
 
+  // A level edge would cut the area here, unless it's a single point.
   if edge.from.north == edge.to.north {
     prove edge.side(area.corners()[0])
       == (edge.to.east - edge.from.east) * (area.south - edge.from.north)
-    prove edge.side(area.corners()[3])
-      == (edge.to.east - edge.from.east) * (area.north - edge.from.north)
     prove edge.from.east == edge.to.east
     return
   }
@@ -125,6 +114,7 @@ pub proof fn uncut_edge(edge: Edge, area: Rectangle, a: Point, b: Point) {
   wholly_beside(edge, area, b, is_west)
 }
 
+// The area is wholly west of the edge's line if `is_west`, and otherwise wholly east of it.
 proof fn wholly_beside(edge: Edge, area: Rectangle, spot: Point, is_west: Bool) {
   require area.owns(spot), edge.from.north != edge.to.north
   require if is_west == (edge.from.north < edge.to.north) {
@@ -143,8 +133,6 @@ proof fn wholly_beside(edge: Edge, area: Rectangle, spot: Point, is_west: Bool) 
   claim if area.south <= edge.from.north <= area.north { (edge.from.east >= area.east) == is_west }
   claim if area.south <= edge.to.north <= area.north { (edge.to.east >= area.east) == is_west }
 
-  corners_decide(edge, area, spot)
-  corners_decide(edge, area, Point { east: area.east, north: spot.north })
   corners_decide(edge, area, Point { east: area.east, north: edge.from.north })
   corners_decide(edge, area, Point { east: area.west, north: edge.from.north })
   corners_decide(edge, area, Point { east: area.east, north: edge.to.north })
