@@ -59,6 +59,8 @@ The older checker also runs by itself, on a plan and some ground heights:
 Both files are in meters, in one projected coordinate system, with heights from one datum.
 
 **The terrain** is an Esri ASCII grid, such as examples/hills.asc. It must cover the whole boundary.
+A cell is a hole if it holds the grid's `NODATA_value`, or a height that no land has: -500 m or lower,
+or 9,000 m or higher. A hole inside the boundary fails the plan.
 
 **A plan** is JSON:
 
@@ -83,18 +85,52 @@ Both files are in meters, in one projected coordinate system, with heights from 
   `forward_overlap` or `side_overlap`. It expects parallel lines, listed in order across the site.
 
 ## What's proved
-These hold for every terrain and plan, once they've been read. A cell is taken as a level square.
+These hold for every terrain and plan, once they've been read. A cell is taken as a level square, and
+a spot is a position in whole micrometers.
+
+**Counts**
 - Each cell's count is the number of listed photographs whose frames contain it.
-- A frame contains a cell exactly when every spot of the cell projects onto the sensor.
+- A frame contains a cell exactly when its height is known, and every spot of it projects onto the
+  sensor.
 - Adding a photograph, anywhere in the list, never lowers any count.
+
+**Verdicts**
+- If a plan passes, every spot that its boundary goes around has a known height, and shows in the
+  required number of photographs. This doesn't rely on how the cells inside are found.
 - A plan passes exactly when every cell that's found to be inside the boundary has the required count.
-  Each of those cells then has a known height, and every spot in it is in that many photographs.
+  That no cell is found without some area inside is only tested.
 - A plan is given no verdict exactly when its boundary leaves the grid, or no cell is found inside it.
+- The older checker's answer doesn't change a verdict, or whether there is one.
+- A run's outcome is "all pass" only if every plan was judged and passed, "some fail" only if a plan
+  failed, and "bad input" only if the terrain or a plan was refused. Turning those into the exit codes
+  0, 1 and 2 is only tested.
+
+**Holes**
+- Every height that's kept from a grid is between -500 m and 9,000 m, so a marker such as -9999 or
+  -32768 is never taken for ground. Recognizing a `NODATA_value` within that range is only tested.
+
+**The report**
+- The table's totals are the numbers of thin cells and of cells found inside, and the first is 0
+  exactly when the plan passes.
+- The sizes of a plan's gaps add up to its number of thin cells.
+- The map's squares take in every cell that's found inside, and the symbol that's chosen for a square
+  with a thin cell is never "covered" or blank. Printing all of these is only tested.
+
+The proofs are about calls that finish. They don't rule out a crash, or running out of memory.
 
 ## What's only tested
-- Reading the files, turning headings into directions, and where each cell lies on the ground.
-- That the cells found inside a boundary are the ones that it overlaps.
-- Grouping the gaps, choosing the photographs beside them, the map, the table and the exit code.
-- The older checker, which runs in a sandbox, and that its answer doesn't affect the exit code.
+- Reading the files, and turning headings into directions. The proofs take both as given, so they're
+  tried on generated files as well as examples.
+- That a cell with no area inside the boundary is left out, as beside an edge or along a spike. A slip
+  there could fail a good plan, or pass one that encloses nothing. A slow model checks it.
+- Which cells make up each gap, and which is the worst. Which photographs are nearest on opposite
+  sides of it, and how far short they fall. Each has a slow model too.
+- The map's digits and letters, and the wording of the report.
+- The older checker, which runs in a sandbox.
 
-A separate model in Python checks the built program's maps on random flights.
+A separate model in Python checks the built program's maps, totals and exit codes on random flights,
+with boundaries that cross themselves and double back.
+
+## What's checked as it runs
+Indexes, ranges and arithmetic that the compiler couldn't prove safe are checked, so a bug there stops
+the program and doesn't give a wrong number.

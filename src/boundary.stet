@@ -46,7 +46,7 @@ pub fn Boundary.cells_inside(self, terrain: Terrain) -> List<List<Bool>> {
     result[row][column] == @includes(terrain.cell(row, column).area)
   }
 
-  // **No ground inside the boundary is left out,** however thin a sliver of a cell it is.
+  // **No spot inside the boundary is in a cell that's left out.**
   claim every row in 0..terrain.rows(), column in 0..terrain.columns, spot: Point {
     if terrain.cell(row, column).area.owns(spot) and @surrounds(spot) { result[row][column] }
   }
