@@ -36,6 +36,12 @@ test "a frame that's off diagonally will do if there's no other" {
   expect beside([frame_at(-46, 0, 100), frame_at(48, 24, 100)]) == "p1 west 1, p2 east 5"
 }
 
+test "the next line is named, and not one beyond it whose frame happens to be in step" {
+  next_line = [-30, 32].map(north => frame_at(70, north, 100))
+  expect beside([frame_at(-60, 0, 100)] + next_line + [frame_at(200, 0, 100)])
+    == "p1 west 15, p2 east 27"
+}
+
 test "sides follow the heading" {
   expect beside([frame_at(-30, -30, 100, heading: 45), frame_at(40, 40, 100, heading: 225)])
     == "p1 southwest 24, p2 northeast 39"
