@@ -73,6 +73,26 @@ test "a frame whose edge is flush with the cell's is squarely beside it" {
   }
 }
 
+test "a flight line is never passed over for one beyond it" (seed: u64) {
+  var rng = random.new(seed)
+  for _ in 0..10 {
+    // Four lines run north and south, two on each side of the cell, and are out of step.
+    (between_lines, between_photos) = (110 + rng.below(90), 20 + rng.below(30))
+    (first_line, altitude) = (rng.below(between_lines) - 2 * between_lines, 20 + rng.below(80))
+    var frames = List<Frame>()
+    for line in 0..4 {
+      (east, start) = (first_line + line * between_lines, rng.below(between_photos))
+      for step in -5..5 {
+        frames.push(frame_at(east, start + step * between_photos, altitude, line % 2 * 180))
+      }
+    }
+
+    area = square(-5, -5, 10)
+    named = either_side(plan_of(area, 1, frames).photos, area, 0)
+    expect named.size == 2 and named.all(miss => miss.camera.east.abs() <= between_lines * meter)
+  }
+}
+
 // The rest of this file checks the choice against a model, which uses degrees and trigonometry.
 data Shot { east: i8, north: i8, altitude: u8, heading: Heading }
 type Heading = Int where 0 <= it < 360
