@@ -40,8 +40,9 @@
   an exception, the table says "no verdict" for it. It rejects a plan with no two photographs on a line.
 - Thin cells that touch, even at a corner, are one gap, but cells with no height make their own. A
   gap's worst cell has the fewest photographs, and of those is the highest.
-- If a cell has near misses both along a line and between lines, the narrower pair is named. On each
-  side, a frame that's squarely beside the cell is preferred to one that's off diagonally. Two sides
-  are opposite if they're about 135 degrees apart, or more.
+- A frame that's off diagonally is on both of the sides where it falls short. Two sides are opposite
+  if they're about 135 degrees apart, or more.
+- If a cell has near misses both along a line and between lines, the narrower pair is named. A pair
+  that's crosswise to the nearest frame counts only if both of its frames are squarely beside the cell.
 - Only the first 26 listed gaps get letters. A camera's letter is left off the map if it's beyond
   the edge, or another letter has its square.

@@ -26,22 +26,22 @@ pub fn either_side(photos: [Photo], area: Rectangle, height: Height) -> List<Mis
     }
   }
 
-  misses.sort_by(miss => (not miss.is_squarely_beside, miss.shortfall))
-  nearest = misses.first() else return []
+  nearest = misses.min_by(miss => miss.shortfall) else return []
 
   // A gap may lie between neighbors on one line, or between two lines. The narrower one is named.
-  var starts: List<Miss> = [nearest]
-  if misses.first_where(miss => alignment(miss, nearest).abs() < 0.7) is some(crosswise)
-      and crosswise.is_squarely_beside {
-    starts.push(crosswise)
-  }
-
-  pairs = starts.filter_map(start => {
-    (start, try misses.first_where(miss => alignment(miss, start) <= -0.7))
-  })
-
+  // Frames that are off diagonally can't make the second pair: they may be the rest of a line.
+  crosswise =
+    misses.filter(miss => miss.is_squarely_beside and alignment(miss, nearest).abs() < 0.7)
+  pairs = [nearest_pair(misses), nearest_pair(crosswise)].filter_map(pair => pair)
   (one, other) = pairs.min_by(((a, b)) => a.shortfall + b.shortfall) else return [nearest]
   [one, other]
+}
+
+// The nearest of them, and the nearest on the side opposite it.
+fn nearest_pair(misses: [Miss]) -> (Miss, Miss)? {
+  one = try misses.min_by(miss => miss.shortfall)
+  opposite = misses.filter(miss => alignment(miss, one) <= -0.7)
+  (one, try opposite.min_by(miss => miss.shortfall))
 }
 
 // The cosine of the angle between two sides. 0.7 is about 45 degrees.

@@ -32,7 +32,7 @@ test "the narrower gap is named, even if the nearest frame isn't part of it" {
   expect beside(line + [frame_at(46, 0, 100), frame_at(-200, 0, 100)]) == "p1 south 10, p2 north 15"
 }
 
-test "a frame that's off diagonally will do if there's no other" {
+test "a frame that's off diagonally is on both of its sides" {
   expect beside([frame_at(-46, 0, 100), frame_at(48, 24, 100)]) == "p1 west 1, p2 east 5"
 }
 
@@ -141,9 +141,7 @@ fn Lack.degrees_from(self, other: Lack) -> Int {
 fn Lack.is_opposite(self, other: Lack) -> Bool { @degrees_from(other) >= 135 }
 fn Lack.is_crosswise(self, other: Lack) -> Bool { 45 < @degrees_from(other) < 135 }
 
-fn Lack.beats(self, other: Lack) -> Bool {
-  if @is_square != other.is_square { @is_square } else { @shortfall < other.shortfall - slack }
-}
+fn Lack.beats(self, other: Lack) -> Bool { @shortfall < other.shortfall - slack }
 
 // There are several if they tie.
 fn nearest_of(lacks: [Lack]) -> List<Lack> {
@@ -168,8 +166,8 @@ fn right_answers(lacks: [Lack]) -> List<List<Lack>> {
   var answers = List<List<Lack>>()
   for nearest in nearest_of(lacks) {
     own = pairs_from(nearest, lacks)
-    crosswise = nearest_of(lacks.filter(lack => lack.is_square and lack.is_crosswise(nearest)))
-    var choices = crosswise.map(start => own + pairs_from(start, lacks))
+    crosswise = lacks.filter(lack => lack.is_square and lack.is_crosswise(nearest))
+    var choices = nearest_of(crosswise).map(start => own + pairs_from(start, crosswise))
     if choices.is_empty() { choices.push(own) }
     for pairs in choices {
       if pairs.is_empty() { answers.push([nearest]) } else { answers.append(narrowest(pairs)) }
