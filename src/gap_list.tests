@@ -17,7 +17,7 @@ test "each gap has its size, its worst cell and the photographs beside it" {
       to the west: p1, whose frame is 15 m short
     Gap B: 1 cell, down to 1 photograph at east 5, north 5, height 0 m
       to the east: p2, whose frame is 10 m short
-      to the west: no photograph
+      to the west: no photograph that misses it
     Gap C: 1 cell with no height in the grid, starting at east 55, north 5
 
     """
