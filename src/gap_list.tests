@@ -23,6 +23,16 @@ test "each gap has its size, its worst cell and the photographs beside it" {
     """
 }
 
+test "what's said of a side with nothing to name is true of the cameras there" (easts: List<i8>) {
+  // From 100 m up, a camera on this line shows the cell if it's within 45 m of the middle.
+  text = listing([0], easts.map(east => frame_at(5 + Int(east), 5, 100)))
+  for (side, sign) in [("east", 1), ("west", -1)] {
+    distances = easts.map(east => sign * Int(east)).filter(distance => distance > 0)
+    if text.contains("{side}: no photograph\n") { expect distances.is_empty() }
+    if text.contains("{side}: no photograph") { expect distances.all(distance => distance <= 45) }
+  }
+}
+
 test "a plan may just have too few photographs" {
   expect listing([0], [frame_at(5, 5, 100)])
     .ends_with("\n  the plan has too few photographs, and none misses this cell\n")
