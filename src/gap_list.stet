@@ -44,7 +44,10 @@ pub fn describe(
 fn either_side(plan: Plan, cell: Cell, height: Height) -> Text {
   match sides.either_side(plan.photos, cell.area, height) {
     [] => "  the plan has too few photographs, and none misses this cell\n"
-    [one] => "{side_line(one)}  to the {one.side.reversed().compass_point()}: no photograph\n"
+    [one] => {
+      other_side = one.side.reversed().compass_point()
+      "{side_line(one)}  to the {other_side}: no photograph that misses it\n"
+    }
     both => both.map(miss => side_line(miss)).join("")
   }
 }
