@@ -43,6 +43,16 @@ test "a marker is a hole even if the header names another, or none" {
   expect read("{header}{marker}{hole} 2 3\n4 5 6\n").cell(0, 0).height is none
 }
 
+test "a float grid's usual markers are holes" {
+  (marker, hole) = each(
+    ("", "-3.4028235e+38"),
+    ("NODATA_value -9999\n", "-3.4028235e+38"),
+    ("NODATA_value -3.40282e+38\n", "-3.4028235e+38"),
+    ("NODATA_value nan\n", "-nan"),
+  )
+  expect read("{header}{marker}{hole} 2 3\n4 5 6\n").cell(0, 0).height is none
+}
+
 test "the lowest and highest land are ground" {
   expect read(header + "-499.999999 -440 -1\n0 8849 8999.999999\n").heights
     == [[-500 * meter + 1, -440 * meter, -meter], [0, 8849 * meter, 9000 * meter - 1]]
