@@ -53,6 +53,21 @@ test "a float grid's usual markers are holes" {
   expect read("{header}{marker}{hole} 2 3\n4 5 6\n").cell(0, 0).height is none
 }
 
+test "every number is ground if land could be that high, and otherwise a hole" (
+  digits: i16,
+  exponent: i8,
+) {
+  meters = F64(digits) * 10.0.pow(F64(exponent))
+  height = read("{header}{digits}e{exponent} 2 3\n4 5 6\n").cell(0, 0).height
+  expect (height is not none) == (-499.9999 < meters < 8999.9999)
+}
+
+test "a header that names NaN covers each way of writing it" {
+  spellings = ["nan", "-nan", "+nan", "NaN", "NAN", "-NaN"]
+  terrain = read("{header}NODATA_value {each(spellings)}\n{spellings.join(" ")}")
+  expect terrain.heights.all(row => row.all(height => height is none))
+}
+
 test "the lowest and highest land are ground" {
   expect read(header + "-499.999999 -440 -1\n0 8849 8999.999999\n").heights
     == [[-500 * meter + 1, -440 * meter, -meter], [0, 8849 * meter, 9000 * meter - 1]]
