@@ -27,11 +27,11 @@
 
 ## Other rules
 - Lengths are rounded to a micrometer, and a frame's edge counts as inside it.
-- To keep the arithmetic exact, positions are within 100,000 km of 0, heights within 1,000 km, cells
-  at least 1 mm wide, focal lengths 1 mm to 10 m, and a sensor's sides 0.001 mm to 1 m.
+- To keep the arithmetic exact, positions are within 100,000 km of 0, altitudes within 1,000 km,
+  cells at least 1 mm wide, focal lengths 1 mm to 10 m, and a sensor's sides 0.001 mm to 1 m.
 - A cell with no height has a count of 0. So does one that's level with every camera, or above them.
-- A height matches `NODATA_value` if they're the same as 32-bit floats. Any other that's more than
-  1,000 km from 0, or isn't a number, has the grid refused.
+- A height matches `NODATA_value` if they're the same as 32-bit floats, or are both NaN. Any other
+  that isn't a number has the grid refused.
 - A boundary that crosses itself includes all the ground that it winds around.
 - Where an outline doubles back along itself, as in a spike, that stretch puts no cell inside it.
 - A plan that names two photographs alike is refused. Two at one position both count.

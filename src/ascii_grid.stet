@@ -64,8 +64,11 @@ spec fn could_be_land(height: Height?) -> Bool {
 data Marker { word: Text, number: F64? }
 
 fn Marker.matches(self, word: Str, number: F64?) -> Bool {
-  word == @word or (@number is some(own) and number is some(other) and F32(own) == F32(other))
+  if @number is some(own) and number is some(other) { return F32(own) == F32(other) }
+  word == @word or (is_nan(word) and is_nan(@word))
 }
+
+fn is_nan(word: Str) -> Bool { word.lower_ascii() is "nan" | "-nan" | "+nan" }
 
 // Returns none for a hole.
 fn read_height(word: Str, no_data: Marker?, line: Int) -> Height? {
@@ -73,14 +76,10 @@ fn read_height(word: Str, no_data: Marker?, line: Int) -> Height? {
 
   number = word.to_float()
   if no_data is some(marker) and marker.matches(word, number) { return none }
-  height = to_height(number) else fail bad_height(line, word)
+  meters = number
+    else fail GridError { message: "line {line}: expected a height, but found {word}" }
+  height = try from_meters(meters)
   if below_all_land < height < above_all_land { height } else { none }
-}
-
-fn to_height(meters: F64?) -> Height? { Height.of(try from_meters(try meters)) }
-
-fn bad_height(line: Int, word: Str) -> GridError {
-  GridError { message: "line {line}: expected a height within 1,000 km of 0, but found {word}" }
 }
 
 fn too_far() -> GridError {

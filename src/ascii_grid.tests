@@ -39,7 +39,19 @@ test "a hole has no height, however it's marked" {
 
 test "a marker is a hole even if the header names another, or none" {
   marker = each("", "NODATA_value -32768\n", "NODATA_value 0\n", "NODATA_value nan\n")
-  hole = each("-9999", "-9999.0", "-32768", "-32767", "-99999", "-999", "-500", "9999", "65535")
+  hole = each(
+    "-9999",
+    "-9999.0",
+    "-32768",
+    "-32767",
+    "-99999",
+    "-999",
+    "-500",
+    "9999",
+    "65535",
+    "1000001",
+    "-3.4e38",
+  )
   expect read("{header}{marker}{hole} 2 3\n4 5 6\n").cell(0, 0).height is none
 }
 
@@ -109,10 +121,9 @@ test "a damaged grid is refused" {
     == "the grid must lie within 100,000 km of 0"
 }
 
-test "a height must be a number in range" {
-  word = each("x", "nan", "inf", "1,5", "1000001", "-3.4e38")
-  expect problem("{header}1 2 3\n4 {word} 6")
-    == "line 7: expected a height within 1,000 km of 0, but found {word}"
+test "a height must be a number" {
+  word = each("x", "nan", "inf", "1,5")
+  expect problem("{header}1 2 3\n4 {word} 6") == "line 7: expected a height, but found {word}"
 }
 
 test "a huge size in the header allocates nothing" {
