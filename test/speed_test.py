@@ -1,0 +1,55 @@
+#!/usr/bin/env python3
+"""Checks that a survey over rough ground takes about as long as one of the same size over a plain.
+
+Each has a million cells of 2 m, and 4,000 photographs from 100 m above the ground.
+"""
+
+import resource
+import sys
+
+sys.dont_write_bytecode = True
+from inputs import SOUTH, WEST, run, write_plan, write_terrain
+
+SIDE = 2000
+
+
+def processor_seconds():
+    usage = resource.getrusage(resource.RUSAGE_CHILDREN)
+    return usage.ru_utime + usage.ru_stime
+
+
+def survey(ground):
+    """Flies over `ground`, which takes meters east and north. Returns the result and its seconds."""
+    centers = range(1, SIDE, 2)
+    write_terrain([[round(ground(east, north), 1) for east in centers] for north in reversed(centers)], 2)
+    lines = [
+        {
+            "heading": 90,
+            "photos": [
+                {"name": f"{y}-{x}", "east": WEST + x, "north": SOUTH + y, "altitude": ground(x, y) + 100}
+                for x in range(0, SIDE, 20)
+            ],
+        }
+        for y in range(0, SIDE, 50)
+    ]
+    near, far = 100, SIDE - 100
+    write_plan([[WEST + x, SOUTH + y] for x, y in [(near, near), (far, near), (far, far), (near, far)]], 2, lines)
+
+    started = processor_seconds()
+    result = run()
+    return result, processor_seconds() - started
+
+
+_, plain_seconds = survey(lambda east, north: 2000)
+
+
+def check(name, ground, exit_code):
+    result, seconds = survey(ground)
+    times = f"{name} took {seconds:.1f} s, and the plain {plain_seconds:.1f} s"
+    print(times)
+    assert result.returncode == exit_code, (name, result)
+    assert seconds < 8 * plain_seconds, times
+    return result
+
+
+check("a mountainside", lambda east, north: 1000 + 0.7 * east, exit_code=0)
