@@ -4,6 +4,8 @@
 Each has a million cells of 2 m, and 4,000 photographs from 100 m above the ground.
 """
 
+import math
+import random
 import resource
 import sys
 
@@ -53,3 +55,21 @@ def check(name, ground, exit_code):
 
 
 check("a mountainside", lambda east, north: 1000 + 0.7 * east, exit_code=0)
+
+# Low ground mustn't slow the photographs that are far from it, whatever its shape and place.
+rng = random.Random("low ground")
+for shape, drop in [
+    ("a pit", lambda ahead, right: 2000 * (math.hypot(ahead, right) < 3)),
+    ("a gorge", lambda ahead, right: 2000 * (abs(ahead) < 3)),
+    ("a slope", lambda ahead, right: 0.7 * ahead),
+    ("a bowl", lambda ahead, right: -0.7 * math.hypot(ahead, right)),
+]:
+    # The low point is by the grid's southern edge, and a gorge runs along it, outside the boundary.
+    x, y = rng.uniform(0, SIDE), rng.uniform(10, 40)
+    turn = rng.uniform(0, math.tau) if shape == "a slope" else 0
+    sin, cos = math.sin(turn), math.cos(turn)
+
+    def ground(east, north):
+        return 2000 - drop((east - x) * sin + (north - y) * cos, (east - x) * cos - (north - y) * sin)
+
+    check(shape, ground, exit_code=0)
