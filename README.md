@@ -49,7 +49,7 @@ A square of the map shows the worst of its cells. `--map-size N` sets the most s
 and `--gaps N` how many gaps are listed (26). The exit code is 0 if every plan passes over the
 terrain, 1 if one fails, 2 if an input is bad, and 3 if the report couldn't be written.
 
-A grid of 25 million cells with 27,000 photographs took about 10 seconds and 800 MB.
+A grid of 25 million cells with 27,000 photographs took about 12 seconds and 800 MB.
 
 The older checker also runs by itself, on a plan and some ground heights:
 

@@ -1,3 +1,4 @@
+import random
 import ./samples { frame_at, terrain_of }
 
 test "a ridge loses the overlap that the plain has" {
@@ -33,7 +34,28 @@ test "agrees with trying every photograph on every cell" (
   }
 }
 
-test "no frame overflows the window" (frame: Frame) {
+test "the same holds on a grid that's split many times, with pits and holes" (seed: u64) {
+  var rng = random.new(seed)
+  (rows, columns) = (1 + rng.below(40), 1 + rng.below(40))
+  terrain = terrain_of(List.filled_by(rows, _ => List.filled_by(columns, _ => match rng.below(100) {
+    0 => -400
+    1 => -9999
+    else => rng.below(40)
+  })))
+
+  frames = List.filled_by(12, _ => {
+    frame_at(rng.below(500) - 50, rng.below(500) - 50, rng.below(200), rng.below(360))
+  })
+
+  counts = count_photos(terrain, frames)
+  for row in 0..rows {
+    for column in 0..columns {
+      expect counts[row][column] == frames.count(frame => frame.contains(terrain.cell(row, column)))
+    }
+  }
+}
+
+test "no frame's reach overflows" (frame: Frame) {
   terrain = terrain_of([[-1_000_000, 1_000_000]])
   expect count_photos(terrain, [frame])[0][0] == Int(frame.contains(terrain.cell(0, 0)))
 }

@@ -93,16 +93,27 @@ proof fn shows_between(frame: Frame, first: Point, middle: Point, last: Point, h
   }
 }
 
-// How far east or west, and north or south, of the camera a spot can be.
-pub data Reach { east: i128, north: i128 }
+// It's false only if the frame shows none of the area, at any height from `lowest` up.
+pub fn Frame.may_show(self, area: Rectangle, lowest: Height) -> Bool {
+  claim every spot: Point, height: Height {
+    if area.has(spot) and height >= lowest and @shows(spot, height) { result }
+  }
 
-pub spec fn Frame.is_within(self, reach: Reach, spot: Point) -> Bool {
+  reach = @reach(lowest)
+  area.west - reach.east <= @position.east <= area.east + reach.east
+    and area.south - reach.north <= @position.north <= area.north + reach.north
+}
+
+// How far east or west, and north or south, of the camera a spot can be.
+data Reach { east: i128, north: i128 }
+
+spec fn Frame.is_within(self, reach: Reach, spot: Point) -> Bool {
   (spot.east - @position.east).abs() <= reach.east
     and (spot.north - @position.north).abs() <= reach.north
 }
 
 // Bounds what the frame shows of any ground that's no lower than `lowest`.
-pub fn Frame.reach(self, lowest: Height) -> Reach {
+fn Frame.reach(self, lowest: Height) -> Reach {
   claim every spot: Point, height: Height {
     if height >= lowest and @shows(spot, height) { @is_within(result, spot) }
   }
