@@ -20,7 +20,7 @@ def processor_seconds():
     return usage.ru_utime + usage.ru_stime
 
 
-def survey(ground):
+def survey(ground, *options):
     """Flies over `ground`, which takes meters east and north. Returns the result and its seconds."""
     centers = range(1, SIDE, 2)
     write_terrain([[round(ground(east, north), 1) for east in centers] for north in reversed(centers)], 2)
@@ -38,15 +38,15 @@ def survey(ground):
     write_plan([[WEST + x, SOUTH + y] for x, y in [(near, near), (far, near), (far, far), (near, far)]], 2, lines)
 
     started = processor_seconds()
-    result = run()
+    result = run(*options)
     return result, processor_seconds() - started
 
 
 _, plain_seconds = survey(lambda east, north: 2000)
 
 
-def check(name, ground, exit_code):
-    result, seconds = survey(ground)
+def check(name, ground, exit_code, *options):
+    result, seconds = survey(ground, *options)
     times = f"{name} took {seconds:.1f} s, and the plain {plain_seconds:.1f} s"
     print(times)
     assert result.returncode == exit_code, (name, result)
@@ -73,3 +73,8 @@ for shape, drop in [
         return 2000 - drop((east - x) * sin + (north - y) * cos, (east - x) * cos - (north - y) * sin)
 
     check(shape, ground, exit_code=0)
+
+# Lone trees make thousands of gaps, and the report offers to list them all.
+trees = {(rng.randrange(101, 1900, 4), rng.randrange(101, 1900, 4)) for _ in range(8000)}
+result = check("a heath", lambda east, north: 2000 + 90 * ((east, north) in trees), 1, "--gaps", "10000")
+assert result.stdout.count("\nGap ") == len(trees)
