@@ -74,7 +74,13 @@ for shape, drop in [
 
     check(shape, ground, exit_code=0)
 
-# Lone trees make thousands of gaps, and the report offers to list them all.
-trees = {(rng.randrange(101, 1900, 4), rng.randrange(101, 1900, 4)) for _ in range(8000)}
-result = check("a heath", lambda east, north: 2000 + 90 * ((east, north) in trees), 1, "--gaps", "10000")
-assert result.stdout.count("\nGap ") == len(trees)
+# Lone peaks make thousands of gaps, and the report offers to list them all. The frames beside a gap
+# are near if the peak is low, and farther if it's up at the camera or beyond.
+for height in [85, 100, 500]:
+    peaks = {(rng.randrange(101, 1900, 4), rng.randrange(101, 1900, 4)) for _ in range(8000)}
+
+    def ground(east, north):
+        return 2000 + height * ((east, north) in peaks)
+
+    result = check(f"peaks of {height} m", ground, 1, "--gaps", "10000")
+    assert result.stdout.count("\nGap ") == len(peaks)
