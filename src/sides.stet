@@ -1,7 +1,7 @@
 // Finds the photographs on either side of a thinly covered cell: those that should have met over
 // it.
-import ./frame { FocalLength }
-import ./geometry { Cell, Direction, Height, Point, Rectangle, meter, unit }
+import ./frame { FocalLength, Frame }
+import ./geometry { Cell, Direction, Height, Point, Rectangle, meter, to_meters, unit }
 import ./plan { Photo }
 
 // A photograph whose frame stops short of a cell.
@@ -19,13 +19,38 @@ pub data Miss {
 // Returns two photographs on opposite sides, or one if there's none opposite it, or none if no
 // photograph misses the cell.
 pub fn either_side(photos: [Photo], area: Rectangle, height: Height) -> List<Miss> {
-  var misses = List<Miss>()
-  for photo in photos {
-    if not photo.frame.contains(Cell { area, height }) {
-      misses.append(misses_of(photo, area, height))
+  // The search widens until it has a pair so narrow that no frame beyond it could be in a better
+  // one.
+  center = area.center()
+  var limit = 8 * max(area.east - area.west, meter)
+  loop {
+    var misses = List<Miss>(), has_tried_all = true
+    for photo in photos {
+      if is_beyond(photo.frame, center, height, limit) {
+        has_tried_all = false
+      } else if not photo.frame.contains(Cell { area, height }) {
+        misses.append(misses_of(photo, area, height))
+      }
     }
-  }
 
+    named = narrowest(misses)
+    is_narrow = named is [one, other] and one.shortfall + other.shortfall <= to_meters(limit)
+    if is_narrow or has_tried_all { return named }
+    limit *= 4
+  }
+}
+
+// A quick test. It's true only if the frame falls more than `limit` short of the spot, since no
+// part of a frame is farther from the camera than half its length and half its width together.
+fn is_beyond(frame: Frame, spot: Point, height: Height, limit: Int) -> Bool {
+  camera = frame.camera
+  distance = max((spot.east - frame.position.east).abs(), (spot.north - frame.position.north).abs())
+  depth: i128 = max(frame.altitude - height, 0)
+  i128(distance - limit) * 2 * camera.focal_length
+    > depth * (camera.sensor_along + camera.sensor_across)
+}
+
+fn narrowest(misses: [Miss]) -> List<Miss> {
   nearest = misses.min_by(miss => miss.shortfall) else return []
 
   // A gap may lie between neighbors on one line, or between two lines. The narrower one is named.

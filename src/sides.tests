@@ -1,5 +1,4 @@
 import random
-import ./frame { Frame }
 import ./samples { frame_at, plan_of, point, square }
 
 // Describes the photographs beside a 10 m cell that's centered on the origin. From an altitude of
@@ -93,6 +92,27 @@ test "a flight line is never passed over for one beyond it" (seed: u64) {
   }
 }
 
+test "leaving out distant frames doesn't change which are named" (seed: u64) {
+  var rng = random.new(seed)
+  for _ in 0..10 {
+    (area, spread) = (square(0, 0, 1 + rng.below(10)), 50 + rng.below(1000))
+    frames = List.filled_by(rng.below(30), _ => {
+      (east, north) = (rng.below(2 * spread) - spread, rng.below(2 * spread) - spread)
+      frame_at(east, north, rng.below(spread), rng.below(360))
+    })
+
+    photos = plan_of(area, 1, frames).photos
+    var all = List<Miss>()
+    for photo in photos {
+      if not photo.frame.contains(Cell { area, height: 0 }) {
+        all.append(misses_of(photo, area, 0))
+      }
+    }
+
+    expect either_side(photos, area, 0) == narrowest(all)
+  }
+}
+
 // The rest of this file checks the choice against a model, which uses degrees and trigonometry.
 data Shot { east: i8, north: i8, altitude: u8, heading: Heading }
 type Heading = Int where 0 <= it < 360
@@ -155,7 +175,7 @@ fn pairs_from(start: Lack, lacks: [Lack]) -> List<List<Lack>> {
 
 fn width(pair: [Lack]) -> F64 { pair[0].shortfall + pair[1].shortfall }
 
-fn narrowest(pairs: [List<Lack>]) -> List<List<Lack>> {
+fn narrowest_of(pairs: [List<Lack>]) -> List<List<Lack>> {
   pairs.filter(pair => not pairs.any(other => width(other) < width(pair) - 2.0 * slack))
 }
 
@@ -170,7 +190,7 @@ fn right_answers(lacks: [Lack]) -> List<List<Lack>> {
     var choices = nearest_of(crosswise).map(start => own + pairs_from(start, crosswise))
     if choices.is_empty() { choices.push(own) }
     for pairs in choices {
-      if pairs.is_empty() { answers.push([nearest]) } else { answers.append(narrowest(pairs)) }
+      if pairs.is_empty() { answers.push([nearest]) } else { answers.append(narrowest_of(pairs)) }
     }
   }
 
