@@ -105,6 +105,16 @@ test "a hole that the header doesn't name fails the plan" with scenarios {
   })
 }
 
+test "a boundary may follow the edges of a grid whose cells aren't whole micrometers"
+    with scenarios {
+  header = "ncols 30\nnrows 6\nxllcorner 0\nyllcorner 0\ncellsize 3.333333333333\n"
+  with_tool(() => {
+    write_file("thirds.asc", header + "0 ".repeat(30 * 6))
+    result = run_command("thirds.asc high.json")
+    expect result.stderr == "" and result.stdout.ends_with("pass     0 of 180\n")
+  })
+}
+
 test "the map and the list can be shortened" with scenarios {
   with_tool(() => {
     report = run_command("ridge.asc low.json --map-size 3 --gaps 0").stdout
