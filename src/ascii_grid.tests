@@ -1,3 +1,4 @@
+import random
 import ./geometry { Cell, meter }
 import ./samples { cell, square }
 
@@ -102,6 +103,28 @@ test "each height and hole lands in its own cell, however the lines are wrapped"
     (row, column) = (at / 3, at % 3)
     expect terrain.heights[row][column] == grid[row][column].map(height => height * meter / 100)
   }
+}
+
+test "each cell's edges are the nearest micrometers to where the header puts them" (seed: u64) {
+  // The header's numbers are in picometers, as the twelve decimals that GDAL writes are.
+  var rng = random.new(seed)
+  (size, point) = (1_000_000_000 + rng.below(50_000_000_000_000), each("corner", "center"))
+  (x, y) = (rng.below(9_000_000_000_000_000_000), -rng.below(9_000_000_000_000_000_000))
+  placement = "xll{point} {x}e-12\nyll{point} {y}e-12\ncellsize {size}e-12\n"
+  terrain = read("ncols 20\nnrows 20\n{placement}{"0 ".repeat(400)}")
+
+  inset = if point == "center" { size / 2 } else { 0 }
+  for i in 0..20 {
+    (west, south) = (x - inset + i * size, y - inset + i * size)
+    area = terrain.cell(19 - i, i).area
+    expect is_nearest(area.west, west) and is_nearest(area.east, west + size)
+    expect is_nearest(area.south, south) and is_nearest(area.north, south + size)
+  }
+}
+
+// Half a micrometer is for rounding, and the rest for a float's own error at 9,000 km.
+fn is_nearest(micrometers: Int, picometers: Int) -> Bool {
+  (micrometers * 1_000_000 - picometers).abs() <= 505_000
 }
 
 test "a damaged grid is refused" {
