@@ -26,7 +26,8 @@
 6. The older checker's opinion never changes the verdict over the terrain.
 
 ## Other rules
-- Lengths are rounded to a micrometer, and a frame's edge counts as inside it.
+- Lengths are rounded to a micrometer, and so is each line of the grid, by itself. A frame's edge
+  counts as inside it.
 - To keep the arithmetic exact, positions are within 100,000 km of 0, altitudes within 1,000 km,
   cells at least 1 mm wide, focal lengths 1 mm to 10 m, and a sensor's sides 0.001 mm to 1 m.
 - A cell with no height has a count of 0. So does one that's level with every camera, or above them.

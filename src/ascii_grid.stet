@@ -1,7 +1,7 @@
 // Reads an Esri ASCII grid (.asc), which most mapping tools can export. It has a header of names
 // and values, and then the heights, row by row from the north.
 import ./geometry { Coordinate, Height, from_meters, meter }
-import ./terrain { CellSize, Terrain }
+import ./terrain { Terrain }
 
 // Dry land runs from about -440 m to 8,849 m. A height beyond these limits can only be a marker for
 // a hole, such as -9999 or -32768, even if the header doesn't name it.
@@ -25,8 +25,11 @@ pub fn read(text: Str) -> Terrain {
 
   columns = header.count(:ncols)
   rows = header.count(:nrows)
-  cell_size = CellSize.of(header.length(:cellsize))
-    else fail GridError { message: "cellsize must be at least 0.001 m" }
+  cell_size = header.length(:cellsize)
+  if cell_size < 0.001 {
+    fail GridError { message: "cellsize must be at least 0.001 m" }
+  }
+
   west = header.edge(:xllcorner, :xllcenter, cell_size)
   south = header.edge(:yllcorner, :yllcenter, cell_size)
   no_data = header.values.get(:nodata_value).map(word => Marker { word, number: word.to_float() })
@@ -52,7 +55,14 @@ pub fn read(text: Str) -> Terrain {
     }
   }
 
-  Terrain.of(west, south, cell_size, heights) else fail too_far()
+  eastings = grid_lines(west, cell_size, columns)
+  northings = grid_lines(south, cell_size, rows).reversed()
+  Terrain.of(eastings, northings, heights) else panic("the sizes have been checked")
+}
+
+// Each line is rounded by itself. Rounding the cell size would put the far ones out of place.
+fn grid_lines(first: F64, cell_size: F64, cells: Int) -> List<Coordinate> {
+  List.filled_by(cells + 1, i => from_meters(first + F64(i) * cell_size) else fail too_far())
 }
 
 spec fn could_be_land(height: Height?) -> Bool {
@@ -105,17 +115,19 @@ fn Header.count(self, key: Key) -> Int {
   fail GridError { message: "{key.name} must be a whole number, and at least 1" }
 }
 
-fn Header.length(self, key: Key) -> Coordinate {
-  if @text(key).to_float() is some(meters) and from_meters(meters) is some(length) { return length }
+fn Header.length(self, key: Key) -> F64 {
+  if @text(key).to_float() is some(meters) and from_meters(meters) is not none { return meters }
   fail GridError { message: "{key.name} must be a number of meters, within 100,000 km of 0" }
 }
 
 // The header places either the outer corner of the southwest cell, or its center.
-fn Header.edge(self, corner: Key, center: Key, cell_size: CellSize) -> Coordinate {
+fn Header.edge(self, corner: Key, center: Key, cell_size: F64) -> F64 {
   if not @values.has(center) { return @length(corner) }
   if @values.has(corner) {
     fail GridError { message: "the header has both {corner.name} and {center.name}" }
   }
 
-  Coordinate.of(@length(center) - cell_size / 2) else fail too_far()
+  edge = @length(center) - cell_size / 2.0
+  if from_meters(edge) is none { fail too_far() }
+  edge
 }

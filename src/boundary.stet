@@ -70,8 +70,7 @@ fn row_inside(edges: [Edge], terrain: Terrain, row: Int) -> List<Bool> {
   }
 
   // An outline may have thousands of edges, but few of them reach any one row.
-  north = terrain.north - row * terrain.cell_size
-  near = edges.filter(edge => edge.spans(north - terrain.cell_size, north))
+  near = edges.filter(edge => edge.spans(terrain.northings[row + 1], terrain.northings[row]))
   List.filled_by(terrain.columns, column => {
     area = terrain.cell(row, column).area
     near.any(edge => edge.cuts(area)) or near.sum(edge => edge.winding(area.center())) != 0

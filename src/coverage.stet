@@ -15,17 +15,14 @@ pub fn count_photos(terrain: Terrain, frames: [Frame]) -> Counts {
   }
 
   var counts = List.filled(terrain.rows(), List.filled(terrain.columns, 0))
-  if terrain.rows() > 0 and terrain.columns > 0 {
-    whole = Block {
-      first_row: 0,
-      end_row: terrain.rows(),
-      first_column: 0,
-      end_column: terrain.columns,
-    }
-
-    count_in(edit counts, terrain, frames, whole)
+  whole = Block {
+    first_row: 0,
+    end_row: terrain.rows(),
+    first_column: 0,
+    end_column: terrain.columns,
   }
 
+  count_in(edit counts, terrain, frames, whole)
   counts
 }
 

@@ -38,7 +38,7 @@ pub fn draw(terrain: Terrain, plan: Plan, survey: Survey, gaps: [Gap], size: Map
   corner = terrain.cell(layout.corner.row, layout.corner.column).area
   """
     {text}
-    North is up. Squares are {meters(layout.step * terrain.cell_size)} m, and the top left corner is east {meters(corner.west)}, north {meters(corner.north)}.
+    North is up. Squares are {meters(layout.step * terrain.cell_size())} m, and the top left corner is east {meters(corner.west)}, north {meters(corner.north)}.
     . covered   0-9 too few photographs (+ is 10 or more)   ? no height
     A a gap's worst cell   a the cameras on either side of it
 
@@ -135,7 +135,7 @@ fn labels_for(terrain: Terrain, plan: Plan, gaps: [Gap], layout: Layout) -> Map<
 // The place may be off the grid.
 fn place_of(terrain: Terrain, point: Point) -> Place {
   Place {
-    row: (terrain.north - point.north).floor_div(terrain.cell_size),
-    column: (point.east - terrain.west).floor_div(terrain.cell_size),
+    row: (terrain.extent().north - point.north).floor_div(terrain.cell_size()),
+    column: (point.east - terrain.extent().west).floor_div(terrain.cell_size()),
   }
 }

@@ -1,7 +1,7 @@
 // Values that several modules' tests use. All of their arguments are in meters.
 import ./boundary { Boundary }
 import ./frame { Camera, Frame }
-import ./geometry { Cell, Direction, Point, Height, Rectangle, meter }
+import ./geometry { Cell, Coordinate, Direction, Point, Height, Rectangle, meter }
 import ./plan { Photo, Plan }
 import ./terrain { Terrain }
 
@@ -33,7 +33,9 @@ pub fn frame_at(east: Int, north: Int, altitude: Int, heading: Int = 0) -> Frame
 // A grid of 10 m cells, with its southwest corner at the origin. A height of -9999 is a hole.
 pub fn terrain_of(rows: [List<Int>]) -> Terrain {
   heights = rows.map(row => row.map(height => known_height(height)))
-  Terrain.of(0, 0, 10 * meter, heights) else panic("the rows should be of one length")
+  eastings = List.filled_by(rows[0].size + 1, i => Coordinate(10 * i * meter))
+  northings = List.filled_by(rows.size + 1, i => Coordinate(10 * (rows.size - i) * meter))
+  Terrain.of(eastings, northings, heights) else panic("the rows should be of one length")
 }
 
 fn known_height(meters: Int) -> Height? {

@@ -1,39 +1,40 @@
 // A grid of ground heights. Row 0 is the northernmost, and column 0 the westernmost.
-import ./geometry { Cell, Coordinate, Height, Point, Rectangle, max_coordinate, meter }
+import ./geometry { Cell, Coordinate, Height, Point, Rectangle }
 
-pub type CellSize = Int where meter / 1000 <= it <= max_coordinate
-
+// The lines between the cells are listed, since a cell's size needn't be a whole number of
+// micrometers. They include the outer edges, and go in the order of the columns and the rows.
 pub type Terrain {
-  pub readonly west: Coordinate,
-  pub readonly north: Coordinate,
-  pub readonly cell_size: CellSize,
+  pub readonly eastings: List<Coordinate>,
+  pub readonly northings: List<Coordinate>,
   pub readonly columns: Size,
   pub readonly heights: List<List<Height?>>,
 }
+  claim @columns > 0 and @heights.size > 0
   claim every row in @heights { row.size == @columns }
-  claim @west + @columns * @cell_size <= max_coordinate
-  claim @north - @heights.size * @cell_size >= -max_coordinate
+  claim @eastings.size == @columns + 1 and is_spaced(@eastings, 1)
+  claim @northings.size == @heights.size + 1 and is_spaced(@northings, -1)
 
-// Returns none if the rows differ in length, or the grid runs past the largest coordinate.
+// Whether the lines go in this direction, with room for a center between any two.
+spec fn is_spaced(lines: [Coordinate], direction: Int) -> Bool {
+  every i in 0..lines.size, j in i + 1..lines.size { direction * (lines[j] - lines[i]) >= 2 }
+}
+
+// Returns none unless the lines are in order, and there's one height for each cell between them.
 pub fn Terrain.of(
-  west: Coordinate,
-  south: Coordinate,
-  cell_size: CellSize,
+  take eastings: List<Coordinate>,
+  take northings: List<Coordinate>,
   take heights: List<List<Height?>>,
 ) -> Terrain? {
   claim if result is some(terrain) {
-    terrain.heights == heights
-      and terrain.cell_size == cell_size
-      and terrain.west == west
-      and terrain.north == south + heights.size * cell_size
+    terrain.heights == heights and terrain.eastings == eastings and terrain.northings == northings
   }
 
   columns = (try heights.first()).size
-  if heights.any(row => row.size != columns) { return none }
-  east = west + i128(columns) * cell_size
-  north = south + i128(heights.size) * cell_size
-  if east > max_coordinate or north > max_coordinate { return none }
-  Terrain { west, north: Int(north), cell_size, columns, heights }
+  if columns == 0 or heights.any(row => row.size != columns) { return none }
+  if eastings.size != columns + 1 or northings.size != heights.size + 1 { return none }
+  if any i in 1..eastings.size { eastings[i] - eastings[i - 1] < 2 } { return none }
+  if any i in 1..northings.size { northings[i - 1] - northings[i] < 2 } { return none }
+  Terrain { eastings, northings, columns, heights }
 }
 
 pub fn Terrain.rows(self) -> Size { @heights.size }
@@ -45,11 +46,11 @@ pub spec fn Terrain.fits<T: Exact>(self, grid: [List<T>]) -> Bool {
 
 // The row and the column that a spot is in. They're out of range if it's off the grid.
 pub spec fn Terrain.row_at(self, spot: Point) -> Int {
-  (@north - 1 - spot.north).floor_div(@cell_size)
+  (@northings.find_where(north => north <= spot.north) else @northings.size) - 1
 }
 
 pub spec fn Terrain.column_at(self, spot: Point) -> Int {
-  (spot.east - @west).floor_div(@cell_size)
+  (@eastings.find_where(east => east > spot.east) else @eastings.size) - 1
 }
 
 // It's none off the grid, and in a hole.
@@ -70,20 +71,26 @@ pub proof fn has_a_cell_for(terrain: Terrain, spot: Point) {
 
 pub fn Terrain.extent(self) -> Rectangle {
   Rectangle {
-    west: @west,
-    east: @west + @columns * @cell_size,
-    south: @north - @rows() * @cell_size,
-    north: @north,
+    west: @eastings[0],
+    east: @eastings[@columns],
+    south: @northings[@rows()],
+    north: @northings[0],
   }
 }
+
+// To within a micrometer, which is near enough for drawing.
+pub fn Terrain.cell_size(self) -> Int { (@eastings[@columns] - @eastings[0]) / @columns }
 
 pub fn Terrain.cell(self, row: Int, column: Int) -> Cell {
   require 0 <= row < @rows(), 0 <= column < @columns
 
-  west = @west + column * @cell_size
-  north = @north - row * @cell_size
   Cell {
-    area: Rectangle { west, east: west + @cell_size, south: north - @cell_size, north },
+    area: Rectangle {
+      west: @eastings[column],
+      east: @eastings[column + 1],
+      south: @northings[row + 1],
+      north: @northings[row],
+    },
     height: @heights[row][column],
   }
 }
