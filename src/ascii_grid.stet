@@ -84,6 +84,11 @@ fn is_nan(word: Str) -> Bool { word.lower_ascii() is "nan" | "-nan" | "+nan" }
 fn read_height(word: Str, no_data: Marker?, line: Int) -> Height? {
   claim if succeeds { could_be_land(result) }
 
+  // A height that's kept is the one that's written, so a marker isn't moved into range.
+  claim if succeeds and result is some(kept) {
+    word.to_float() is some(written) and from_meters(written) == kept
+  }
+
   number = word.to_float()
   if no_data is some(marker) and marker.matches(word, number) { return none }
   meters = number

@@ -28,8 +28,10 @@ test "what's said of a side with nothing to name is true of the cameras there" (
   text = listing([0], easts.map(east => frame_at(5 + Int(east), 5, 100)))
   for (side, sign) in [("east", 1), ("west", -1)] {
     distances = easts.map(east => sign * Int(east)).filter(distance => distance > 0)
-    if text.contains("{side}: no photograph\n") { expect distances.is_empty() }
-    if text.contains("{side}: no photograph") { expect distances.all(distance => distance <= 45) }
+    if text.contains("{side}: no photograph") {
+      expect text.contains("{side}: no photograph that misses it\n")
+      expect distances.all(distance => distance <= 45)
+    }
   }
 }
 
