@@ -11,7 +11,16 @@
   seabed, or a site whose local datum is far from sea level, shows as holes until it's shifted. An
   unnamed marker that could be land, such as 0 or -99, can't be told from ground.
 - **Does a ridge hide the ground behind it?** No. The spec counts frames that contain a cell, so
-  lines of sight aren't traced, and nobody checks that the aircraft clears the ground.
+  lines of sight aren't traced, and nobody checks that the aircraft clears the ground. So a plan can
+  pass with ground that's hidden in every photograph, or with a camera inside a hill. Where a gap is
+  above the cameras, the report still gives a shortfall, though only flying higher would close it.
+- **Should a plan with unknown fields be refused?** They're skipped without a word. So a `heading` or
+  a tilt on one photograph has no effect, and the plan is judged as if it weren't there.
+- **Should a grid be refused if its lines look damaged?** Only the total number of heights is checked,
+  since rows may be wrapped and the last needn't end in a newline. So a file that's cut off inside its
+  last height is accepted, and so is one with a height missing from one row and added to another.
+- **Is ground inside two loops that run opposite ways part of the survey?** No, since that's how an
+  outline leaves out a hole. But it also leaves out the overlap of two plots that are traced that way.
 - **Which photographs are "on either side"?** The one whose frame comes nearest to showing a gap's
   thinnest cell, and the one that comes nearest from the opposite side.
 - **Where is the older checker?** None was supplied, so it's written here first, from the usual
@@ -45,5 +54,5 @@
   if they're about 135 degrees apart, or more.
 - If a cell has near misses both along a line and between lines, the narrower pair is named. A pair
   that's crosswise to the nearest frame counts only if both of its frames are squarely beside the cell.
-- Only the first 26 listed gaps get letters. A camera's letter is left off the map if it's beyond
-  the edge, or another letter has its square.
+- Only the first 26 listed gaps get letters. A letter is left off the map if it's beyond the edge, or
+  another has its square. A gap's letter comes before a camera's, and then the larger gap's.

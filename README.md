@@ -5,6 +5,8 @@ average ground height can leave gaps on a ridge. This command projects a grid of
 downward-facing photograph, and counts the photographs that contain each cell. It sets that verdict
 beside the older Python checker's, and maps the gaps, with the photographs on either side.
 
+It doesn't check whether a ridge hides the ground behind it, or whether the aircraft clears the ground.
+
 ## Running it
 The build needs Python 3.11 or later and a C compiler. Keep tmp/main.foreign beside the program.
 
@@ -83,6 +85,7 @@ or 9,000 m or higher. A hole inside the boundary fails the plan.
   above the ground.
 - The older checker asks for 60% forward and 30% side overlap, unless the plan has its own
   `forward_overlap` or `side_overlap`. It expects parallel lines, listed in order across the site.
+- Any other field is ignored.
 
 ## What's proved
 These hold for every terrain and plan, once they've been read. A cell is taken as a level square, and
@@ -95,8 +98,8 @@ a spot is a position in whole micrometers.
 - Adding a photograph, anywhere in the list, never lowers any count.
 
 **Verdicts**
-- If a plan passes, every spot that its boundary goes around has a known height, and shows in the
-  required number of photographs. This doesn't rely on how the cells inside are found.
+- If a plan passes, every spot that its boundary goes around has a known height, and is within the
+  frames of the required number of photographs. This doesn't rely on how the cells inside are found.
 - A plan passes exactly when every cell that's found to be inside the boundary has the required count.
   That no cell is found without some area inside is only tested.
 - A plan is given no verdict exactly when its boundary leaves the grid, or no cell is found inside it.
@@ -106,8 +109,9 @@ a spot is a position in whole micrometers.
   0, 1 and 2 is only tested.
 
 **Holes**
-- Every height that's kept from a grid is between -500 m and 9,000 m, so a marker such as -9999 or
-  -32768 is never taken for ground. Recognizing a `NODATA_value` within that range is only tested.
+- Every height that's kept from a grid is a number as it's written there, to a micrometer, and is
+  between -500 m and 9,000 m. So a marker such as -9999 or -32768 is never taken for ground.
+  Recognizing a `NODATA_value` within that range is only tested.
 
 **The report**
 - The table's totals are the numbers of thin cells and of cells found inside, and the first is 0
@@ -119,14 +123,15 @@ a spot is a position in whole micrometers.
 The proofs are about calls that finish. They don't rule out a crash, or running out of memory.
 
 ## What's only tested
-- Reading the files, and turning headings into directions. The proofs take both as given, so they're
-  tried on generated files as well as examples.
+- Reading the files, placing the grid's cells, and turning headings into directions. The proofs take
+  these as given, so they're tried on generated files as well as examples.
 - That a cell with no area inside the boundary is left out, as beside an edge or along a spike. A slip
   there could fail a good plan, or pass one that encloses nothing. A slow model checks it.
 - Which cells make up each gap, and which is the worst. Which photographs are nearest on opposite
   sides of it, and how far short they fall. Each has a slow model too.
 - The map's digits and letters, and the wording of the report.
 - The older checker, which runs in a sandbox.
+- That steep ground, or a long list of gaps, takes only a few times as long as a plain.
 
 A separate model in Python checks the built program's maps, totals and exit codes on random flights,
 with boundaries that cross themselves and double back.
