@@ -41,8 +41,6 @@ pub fn read(text: Str) -> Terrain {
     invariant every done in heights, height in done { could_be_land(height) }
 
     for word in lines[index].words() {
-      invariant every done in heights, height in done { could_be_land(height) }
-
       row.push(read_height(word, no_data, index + 1))
       if row.size == columns { heights.push(replace(edit row, [])) }
     }

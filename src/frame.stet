@@ -75,6 +75,8 @@ proof fn corners_decide(frame: Frame, area: Rectangle, height: Int) {
     } by {
       south = Point { east: spot.east, north: area.south }
       north = Point { east: spot.east, north: area.north }
+
+      // Each of those is on a side of the area, between two corners.
       shows_between(frame, corners[0], south, corners[1], height)
       shows_between(frame, corners[3], north, corners[2], height)
 

@@ -107,7 +107,7 @@ pub fn Survey.of(terrain: Terrain, plan: Plan) -> Survey {
     boundary.stays_within(plan.boundary, terrain.extent(), spot)
     has_a_cell_for(terrain, spot)
     (row, column) = (terrain.row_at(spot), terrain.column_at(spot))
-    prove survey.inside[row][column]
+    prove survey.inside[row][column]  // So the plan passed only if this cell has enough.
     counted_means_shown(terrain.cell(row, column), plan.frames(), plan.required_photos)
   }
 

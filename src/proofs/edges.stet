@@ -133,6 +133,7 @@ proof fn wholly_beside(edge: Edge, area: Rectangle, spot: Point, is_west: Bool) 
   claim if area.south <= edge.from.north <= area.north { (edge.from.east >= area.east) == is_west }
   claim if area.south <= edge.to.north <= area.north { (edge.to.east >= area.east) == is_west }
 
+  // Try the two sides of the area, level with each end of the edge.
   corners_decide(edge, area, Point { east: area.east, north: edge.from.north })
   corners_decide(edge, area, Point { east: area.west, north: edge.from.north })
   corners_decide(edge, area, Point { east: area.east, north: edge.to.north })
