@@ -178,3 +178,73 @@ test "a report that can't be written isn't a pass" with scenarios {
     expect process.wait_for_exit(1m) == 3
   })
 }
+
+// Three cells in a row. The plan's boundary leaves out the hill, and its second camera is in it.
+const hill =
+  "ncols 3\nnrows 1\nxllcorner 0\nyllcorner 0\ncellsize 10\nNODATA_value -9999\n0 0 250\n"
+
+const into_hill = `
+  {"camera": {"focal_length_mm": 40, "sensor_along_mm": 20, "sensor_across_mm": 40},
+   "boundary": [[0, 0], [20, 0], [20, 10], [0, 10]], "required_photos": 2,
+   "lines": [{"heading": 90, "photos": [{"name": "A1", "east": 5, "north": 5, "altitude": 200},
+                                        {"name": "A2", "east": 25, "north": 5, "altitude": 200}]}]}
+  `
+
+fn with_a2_at(east: Int, north: Int, altitude: F64) -> Text {
+  into_hill.replace(
+    `"east": 25, "north": 5, "altitude": 200`,
+    "\"east\": {east}, \"north\": {north}, \"altitude\": {altitude}",
+  )
+}
+
+// Runs the command on this grid, and on plans that it names p.json and q.json.
+fn expect_run(grid: Str, plans: [Text], expected: CommandResult) {
+  names = ["p.json", "q.json"].first_items(plans.size)
+  with_tool(() => {
+    write_file("t.asc", grid)
+    for i, name in names { write_file(name, plans[i]) }
+    expect run_command("t.asc {names.join(" ")}") == expected
+  })
+}
+
+const headings = "Plan    Avg ground  Forward  Side  Old checker  Terrain  Thin cells\n"
+
+fn a2_is_buried(altitude: Int) -> Text {
+  "overlap: p.json: A2 is at altitude {altitude} m, but the ground there is 250 m high. "
+    + "The plan has 1 photograph at or below the ground. "
+    + "Altitudes are above the datum, and not above the ground.\n"
+}
+
+test "a camera inside a hill has its plan refused, even at the grid's corner" with scenarios {
+  (east, north) = each((25, 5), (30, 10))
+  refused = CommandResult { exit_code: 2, stderr: a2_is_buried(200) }
+  expect_run(hill, [with_a2_at(east, north, 200.0)], refused)
+}
+
+test "a camera on a hill's edge has to be above it, by any amount" with scenarios {
+  expect_run(hill, [with_a2_at(20, 5, 250.0), with_a2_at(20, 5, 250.001)], CommandResult {
+    exit_code: 2,
+    stdout: "{headings}q.json         0 m    86.6%     -  approved     pass     0 of 2\n",
+    stderr: a2_is_buried(250),
+  })
+}
+
+test "a camera may be over a hole, or off the grid" with scenarios {
+  flown_on = into_hill
+    .replace("}]}]", `}, {"name": "A3", "east": 45, "north": 5, "altitude": 200}]}]`)
+    .replace(`"required_photos": 2`, `"required_photos": 3`)
+  stdout = "{headings}p.json         0 m    80.0%     -  approved     pass     0 of 2\n"
+  expect_run(hill.replace("250", "32767"), [flown_on], CommandResult { stdout })
+}
+
+test "the first buried camera is named with its highest cell, and all are counted" with scenarios {
+  // A1 is on the edge between two cells, and A2 is deeper.
+  stderr = "overlap: p.json: A1 is at altitude 200 m, but the ground there is 230.5 m high. "
+    + "The plan has 2 photographs at or below the ground. "
+    + "Altitudes are above the datum, and not above the ground.\n"
+  expect_run(
+    hill.replace("0 0 250", "210 230.5 900"),
+    [into_hill.replace(`"east": 5`, `"east": 10`)],
+    CommandResult { exit_code: 2, stderr },
+  )
+}
