@@ -1,5 +1,6 @@
 // Judges a flight plan over the terrain.
 import ./boundary
+import ./clearance { is_buried }
 import ./coverage { Counts, count_photos }
 import ./frame { Frame }
 import ./geometry { Cell, Point }
@@ -24,9 +25,17 @@ pub table NoVerdict | message: Str {
 pub fn Survey.of(terrain: Terrain, plan: Plan) -> Survey {
   claim succeeds
     == ((every corner in plan.boundary.corners { terrain.extent().has(corner) })
+      and (every photo in plan.photos { not is_buried(photo.frame, terrain) })
       and any row in 0..terrain.rows(), column in 0..terrain.columns {
         plan.boundary.includes(terrain.cell(row, column).area)
       })
+
+  // **No crew is sent to a camera position that's in the ground,** inside the boundary or not.
+  claim if succeeds {
+    every photo in plan.photos {
+      if terrain.height_at(photo.frame.position) is some(ground) { photo.frame.altitude > ground }
+    }
+  }
 
   // The table, the map and the gaps are all made from these.
   claim if succeeds {

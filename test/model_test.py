@@ -52,6 +52,26 @@ def random_line(rng, name):
     return {"heading": rng.uniform(-360, 360), "photos": photos}
 
 
+def ground_under(photo, heights):
+    """The height of the highest known cell that the camera is over or touches."""
+    x, y = (photo["east"] - WEST) / CELL, ROWS - (photo["north"] - SOUTH) / CELL
+    under = [
+        heights[row][column]
+        for row in range(ROWS)
+        for column in range(COLUMNS)
+        if row <= y <= row + 1 and column <= x <= column + 1 and heights[row][column] != HOLE
+    ]
+    return max(under, default=-math.inf)
+
+
+def expect_refusal(seed, result, buried, heights):
+    first = buried[0]
+    assert result.returncode == 2 and result.stdout == "", (seed, result)
+    assert f": {first['name']} is at altitude {round(first['altitude'], 3):g} m" in result.stderr, (seed, result)
+    assert f" {ground_under(first, heights):g} m high" in result.stderr, (seed, result)
+    assert f" has {len(buried)} photograph" in result.stderr, (seed, result)
+
+
 def midpoints(values, end):
     return [(low + high) / 2 for low, high in pairwise(sorted({value for value in values if 0 <= value <= end}))]
 
@@ -114,17 +134,27 @@ def check(seed, outline, size):
     lines = [random_line(rng, name) for name in "abc"]
     required = rng.randint(1, 9)
     write_terrain(heights, CELL)
-    write_plan([[WEST + x * CELL, SOUTH + y * CELL] for x, y in outline], required, lines)
-    result = run("--gaps", "0", "--map-size", str(size))
 
-    marks = {
-        (row, column): symbol(lines, required, row, column, heights[row][column])
-        for row, column in cells_inside(outline)
-    }
-    if not marks:
+    def fly():
+        write_plan([[WEST + x * CELL, SOUTH + y * CELL] for x, y in outline], required, lines)
+        return run("--gaps", "0", "--map-size", str(size))
+
+    result = fly()
+    inside = cells_inside(outline)
+    if not inside:
         assert result.returncode == 2 and "has no ground inside it" in result.stderr, (seed, result)
         return result.returncode
 
+    # A flight that's refused goes again, with those cameras just above the ground.
+    buried = [photo for line in lines for photo in line["photos"] if photo["altitude"] <= ground_under(photo, heights)]
+    if buried:
+        expect_refusal(seed, result, buried, heights)
+        refused.append(seed)
+        for photo in buried:
+            photo["altitude"] = ground_under(photo, heights) + 0.001
+        result = fly()
+
+    marks = {(row, column): symbol(lines, required, row, column, heights[row][column]) for row, column in inside}
     thin = sum(mark != "." for mark in marks.values())
     assert result.returncode == int(thin > 0), (seed, result)
     assert f" {thin} of {len(marks)}\n" in result.stdout, (seed, result)
@@ -132,6 +162,7 @@ def check(seed, outline, size):
     return result.returncode
 
 
+refused = []
 whole_grid = [(Fraction(x), Fraction(y)) for x, y in [(0, 0), (COLUMNS, 0), (COLUMNS, ROWS), (0, ROWS)]]
 assert len(cells_inside(whole_grid)) == ROWS * COLUMNS
 exit_codes = {check(seed, whole_grid, size=48) for seed in range(60)}
@@ -140,3 +171,4 @@ assert exit_codes == {0, 1}, "the cases should include a pass and a failure"
 shapes = random.Random("outlines")
 exit_codes = {check(seed, random_outline(shapes), shapes.choice([3, 7, 48, 48])) for seed in range(60, 180)}
 assert exit_codes == {0, 1, 2}, "the cases should also include an outline with nothing inside"
+assert refused, "and a camera in the ground"
