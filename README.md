@@ -5,7 +5,8 @@ average ground height can leave gaps on a ridge. This command projects a grid of
 downward-facing photograph, and counts the photographs that contain each cell. It sets that verdict
 beside the older Python checker's, and maps the gaps, with the photographs on either side.
 
-It doesn't check whether a ridge hides the ground behind it, or whether the aircraft clears the ground.
+It doesn't check whether a ridge hides the ground behind it, or whether the aircraft clears the ground
+between photographs.
 
 ## Running it
 The build needs Python 3.11 or later and a C compiler. Keep tmp/main.foreign beside the program.
@@ -83,6 +84,9 @@ or 9,000 m or higher. A hole inside the boundary fails the plan.
   within the frames of `required_photos` photographs.
 - `heading` is in degrees clockwise from the grid's north. `altitude` is above the datum, and not
   above the ground.
+- A plan is refused if any camera is at or below a cell that it's over, inside the boundary or not.
+  On an edge or a corner, a camera is over every cell that it touches. One that's off the grid, or
+  only over holes, is accepted. The message names the first such photograph, and counts them all.
 - The older checker asks for 60% forward and 30% side overlap, unless the plan has its own
   `forward_overlap` or `side_overlap`. It expects parallel lines, listed in order across the site.
 - Any other field is ignored.
@@ -102,7 +106,8 @@ a spot is a position in whole micrometers.
   frames of the required number of photographs. This doesn't rely on how the cells inside are found.
 - A plan passes exactly when every cell that's found to be inside the boundary has the required count.
   That no cell is found without some area inside is only tested.
-- A plan is given no verdict exactly when its boundary leaves the grid, or no cell is found inside it.
+- A plan is given no verdict exactly when its boundary leaves the grid, no cell is found inside it, or
+  a camera is at or below a cell of known height that it's over or touches.
 - The older checker's answer doesn't change a verdict, or whether there is one.
 - A run's outcome is "all pass" only if every plan was judged and passed, "some fail" only if a plan
   failed, and "bad input" only if the terrain or a plan was refused. Turning those into the exit codes

@@ -1,5 +1,7 @@
 // Checks a plan's camera positions against the ground.
 import ./frame { Frame }
+import ./geometry { Height }
+import ./plan { Photo }
 import ./terrain { Terrain }
 
 // Whether the camera is at or below a cell that it's over. On an edge, it's over all that it
@@ -9,4 +11,21 @@ pub spec fn is_buried(frame: Frame, terrain: Terrain) -> Bool {
     cell = terrain.cell(row, column)
     cell.area.has(frame.position) and cell.height is some(ground) and frame.altitude <= ground
   }
+}
+
+// A photograph whose camera is buried, and the height of the highest cell that it's over.
+pub data Buried { photo: Photo, ground: Height }
+
+// They're in the plan's order.
+pub fn find_buried(terrain: Terrain, photos: [Photo]) -> List<Buried> {
+  claim result.map(each => each.photo) == photos.filter(photo => is_buried(photo.frame, terrain))
+  claim every each in result { terrain.highest_at(each.photo.frame.position) == each.ground }
+
+  var buried = List<Buried>()
+  for photo in photos {
+    ground = terrain.highest_at(photo.frame.position) else continue
+    if photo.frame.altitude <= ground { buried.push(Buried { photo, ground }) }
+  }
+
+  buried
 }

@@ -72,7 +72,7 @@ test "a map of any size shows a single thin cell" (row: Index, column: Index, sm
   heights[row][column] = 2000
   terrain = terrain_of(heights)
   size = 7 - smaller_by
-  map = squares(terrain, plan_of(terrain.extent(), 1, [frame_at(35, 35, 1000)]), size)
+  map = squares(terrain, plan_of(terrain.extent(), 1, [frame_at(-1, 35, 1000)]), size)
   step = 7.ceil_div(size)
   expect map.lines().size <= size and map.count("0") == 1
   expect map.lines()[row / step][2 * (column / step)..].starts_with("0A")

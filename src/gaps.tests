@@ -1,9 +1,10 @@
 import random
 import ./samples { frame_at, plan_of, square, terrain_of }
 
-// Over a 4 by 4 grid, one camera sees ground up to 320 m and the other up to 920 m, at least.
+// From just west of a 4 by 4 grid, one camera sees ground up to 318 m and the other up to 918 m, at
+// least.
 fn survey_of(terrain: Terrain) -> Survey {
-  Survey.of(terrain, plan_of(square(0, 0, 40), 2, [frame_at(20, 20, 400), frame_at(20, 20, 1000)]))
+  Survey.of(terrain, plan_of(square(0, 0, 40), 2, [frame_at(-1, 20, 400), frame_at(-1, 20, 1000)]))
 }
 
 // Gives each gap's size, and its worst cell's row and column.

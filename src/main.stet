@@ -61,7 +61,7 @@ fn judge(terrain: Terrain, file: cli.File, options: Options) -> Judged {
 
   text = read_text(file)
   flight = plan.read(text) catch e { fail BadInput { message: "{file}: {e.message}" } }
-  survey = Survey.of(terrain, flight) catch e { fail BadInput { message: "{file}: {e.message}" } }
+  survey = Survey.of(terrain, flight) catch e { fail BadInput { message: "{file}: {e.message()}" } }
   verdict = Verdict.of("{file}", survey, old_checker.ask(text, terrain, survey))
   if verdict.passes { return Judged { verdict, details: "" } }
 

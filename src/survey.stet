@@ -1,8 +1,9 @@
 // Judges a flight plan over the terrain.
 import ./boundary
-import ./clearance { is_buried }
+import ./clearance { Buried, find_buried, is_buried }
 import ./coverage { Counts, count_photos }
 import ./frame { Frame }
+import ./gap_list { counted, meters }
 import ./geometry { Cell, Point }
 import ./plan { Plan, RequiredPhotos }
 import ./terrain { Terrain, has_a_cell_for }
@@ -16,10 +17,20 @@ pub type Survey {
   claim @counts.size == @inside.size
   claim every row in 0..@inside.size { @counts[row].size == @inside[row].size }
 
-// Either of these would let a plan pass with ground that nobody had checked.
-pub table NoVerdict | message: Str {
-  off_the_grid      | "the boundary goes outside the elevation grid"
-  nothing_inside    | "the boundary has no ground inside it"
+// The first two would let a plan pass with ground that nobody had checked, and the last with
+// photographs that nobody could take.
+pub type NoVerdict = off_the_grid | nothing_inside | buried(first: Buried, count: Int)
+
+pub fn NoVerdict.message(self) -> Text {
+  match self {
+    :off_the_grid => "the boundary goes outside the elevation grid"
+    :nothing_inside => "the boundary has no ground inside it"
+    :buried(first, count) =>
+      "{first.photo.name} is at altitude {meters(first.photo.frame.altitude)} m, "
+        + "but the ground there is {meters(first.ground)} m high. "
+        + "The plan has {counted(count, "photograph", "photographs")} at or below the ground. "
+        + "Altitudes are above the datum, and not above the ground."
+  }
 }
 
 pub fn Survey.of(terrain: Terrain, plan: Plan) -> Survey {
@@ -86,6 +97,9 @@ pub fn Survey.of(terrain: Terrain, plan: Plan) -> Survey {
 
   inside = plan.boundary.cells_inside(terrain)
   if not inside.any(row => row.has(true)) { fail NoVerdict.nothing_inside }
+
+  buried = find_buried(terrain, plan.photos)
+  if buried.first() is some(first) { fail NoVerdict.buried(first, buried.size) }
 
   counts = count_photos(terrain, plan.frames())
   survey = Survey { required_photos: plan.required_photos, counts, inside }

@@ -3,7 +3,7 @@ import ./samples { frame_at, plan_of, point, square, terrain_of }
 
 // Judges two photographs of the southwest cell of a 2 by 2 grid, or of all of it.
 fn passes(heights: [List<Int>], size: Int, required_photos: Int) -> Bool {
-  plan = plan_of(square(0, 0, size), required_photos, [frame_at(5, 10, 100), frame_at(15, 10, 100)])
+  plan = plan_of(square(0, 0, size), required_photos, [frame_at(5, 10, 100), frame_at(15, 5, 100)])
   Survey.of(terrain_of(heights), plan).passes()
 }
 

@@ -94,3 +94,34 @@ pub fn Terrain.cell(self, row: Int, column: Int) -> Cell {
     height: @heights[row][column],
   }
 }
+
+// The height of the highest cell that has the spot in it or on its edge. It's none if they're all
+// holes, or the spot is off the grid.
+pub fn Terrain.highest_at(self, spot: Point) -> Height? {
+  claim every row in 0..@rows(), column in 0..@columns {
+    cell = @cell(row, column)
+    if cell.area.has(spot) and cell.height is some(known) {
+      result is some(highest) and known <= highest
+    }
+  }
+
+  claim if result is not none {
+    any row in 0..@rows(), column in 0..@columns {
+      @cell(row, column).area.has(spot) and @cell(row, column).height == result
+    }
+  }
+
+  first_row = @northings[1..].partition_point(south => south > spot.north)
+  end_row = @northings[..@rows()].partition_point(north => north >= spot.north)
+  first_column = @eastings[1..].partition_point(east => east < spot.east)
+  end_column = @eastings[..@columns].partition_point(west => west <= spot.east)
+
+  var highest: Height? = none
+  for row in first_row..end_row {
+    for column in first_column..end_column {
+      if @heights[row][column] is some(known) { highest = max(highest else known, known) }
+    }
+  }
+
+  highest
+}

@@ -29,7 +29,7 @@ def survey(ground, *options):
             "heading": 90,
             "photos": [
                 {"name": f"{y}-{x}", "east": WEST + x, "north": SOUTH + y, "altitude": ground(x, y) + 100}
-                for x in range(0, SIDE, 20)
+                for x in range(3, SIDE, 20)
             ],
         }
         for y in range(0, SIDE, 50)
@@ -75,7 +75,8 @@ for shape, drop in [
     check(shape, ground, exit_code=0)
 
 # Lone peaks make thousands of gaps, and the report offers to list them all. The frames beside a gap
-# are near if the peak is low, and farther if it's up at the camera or beyond.
+# are near if the peak is low, and farther if it's up at the camera or beyond. The cameras pass between
+# the peaks.
 for height in [85, 100, 500]:
     peaks = {(rng.randrange(101, 1900, 4), rng.randrange(101, 1900, 4)) for _ in range(8000)}
 
