@@ -1,11 +1,12 @@
 // Describes a plan's gaps in words.
 import printf { replace_control_chars }
 import ./gaps { Gap }
-import ./geometry { Cell, Height, meter, to_meters }
+import ./geometry { Cell, Height, meter }
 import ./plan { Plan }
 import ./sides { Miss }
 import ./survey { Survey }
 import ./terrain { Terrain }
+import ./wording { counted, meters }
 
 // The first 26 gaps have letters.
 pub fn letter(index: Size) -> Char? {
@@ -62,10 +63,4 @@ fn side_line(miss: Miss) -> Text {
 fn position(cell: Cell) -> Text {
   center = cell.area.center()
   "east {meters(center.east)}, north {meters(center.north)}"
-}
-
-pub fn meters(length: Int) -> Text { "{(to_meters(length) * 1000.0).round() / 1000.0}" }
-
-pub fn counted(count: Int, one: Str, many: Str) -> Text {
-  "{count.with_commas()} {if count == 1 { one } else { many }}"
 }

@@ -1,12 +1,13 @@
 // Draws a survey as text, with north at the top. Each square is two characters wide, which makes it
 // about square in a terminal: one for its coverage, and one for a gap's letter.
-import ./gap_list { letter, meters }
+import ./gap_list { letter }
 import ./gaps { Gap, Place }
 import ./geometry { Point }
 import ./plan { Plan }
 import ./sides
 import ./survey { Survey }
 import ./terrain { Terrain }
+import ./wording { meters }
 
 pub type MapSize = Int where it >= 1
 

@@ -14,6 +14,7 @@ import ./plan { Plan }
 import ./survey { Survey }
 import ./terrain { Terrain }
 import ./verdicts { Verdict }
+import ./wording
 
 // Checks that flight plans photograph every cell of a survey often enough, over real terrain.
 data Options {
@@ -65,7 +66,7 @@ fn judge(terrain: Terrain, file: cli.File, options: Options) -> Judged {
   verdict = Verdict.of("{file}", survey, old_checker.ask(text, terrain, survey))
   if verdict.passes { return Judged { verdict, details: "" } }
 
-  needed = gap_list.counted(flight.required_photos, "photograph", "photographs")
+  needed = wording.counted(flight.required_photos, "photograph", "photographs")
   title = "{replace_control_chars(verdict.plan_name)} needs {needed} of each cell"
   found = gaps.find(terrain, survey)
   map = gap_map.draw(terrain, flight, survey, found.first_items(options.gaps), options.map_size)

@@ -3,10 +3,10 @@ import ./boundary
 import ./clearance { Buried, find_buried, is_buried }
 import ./coverage { Counts, count_photos }
 import ./frame { Frame }
-import ./gap_list { counted, meters }
 import ./geometry { Cell, Point }
 import ./plan { Plan, RequiredPhotos }
 import ./terrain { Terrain, has_a_cell_for }
+import ./wording { counted, meters }
 
 // The grids go by row and then by column, as the terrain's does.
 pub type Survey {
