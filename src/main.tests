@@ -248,3 +248,48 @@ test "the first buried camera is named with its highest cell, and all are counte
     CommandResult { exit_code: 2, stderr },
   )
 }
+
+// Two level cells, and a flight over them with 70% forward overlap.
+const level = "ncols 2\nnrows 1\nxllcorner 0\nyllcorner 0\ncellsize 10\nNODATA_value -9999\n0 0\n"
+const over_level = `
+  {"camera": {"focal_length_mm": 40, "sensor_along_mm": 20, "sensor_across_mm": 40},
+   "boundary": [[0, 0], [20, 0], [20, 10], [0, 10]], "required_photos": 1,
+   "lines": [{"heading": 90, "photos": [{"name": "A1", "east": 0, "north": 5, "altitude": 200},
+                                        {"name": "A2", "east": 30, "north": 5, "altitude": 200}]}]}
+  `
+
+test "a photograph can't have a heading of its own" with scenarios {
+  strip = level.replace("ncols 2\nnrows 1", "ncols 1\nnrows 8").replace("0 0\n", "0\n".repeat(8))
+  turned = `
+    {"camera": {"focal_length_mm": 40, "sensor_along_mm": 20, "sensor_across_mm": 40},
+     "boundary": [[0, 0], [10, 0], [10, 80], [0, 80]], "required_photos": 1,
+     "lines": [{"heading": 90, "photos": [
+       {"name": "A1", "east": 5, "north": 40, "altitude": 100, "heading": 0}]}]}
+    `
+  stderr = "overlap: p.json: \"lines[0].photos[0].heading\": isn't a field of a photograph\n"
+  expect_run(strip, [turned], CommandResult { exit_code: 2, stderr })
+}
+
+test "a misspelled overlap has the plan refused" with scenarios {
+  misspelled = over_level.replace(`"lines"`, `"forward_overlp": 80, "lines"`)
+  stderr = "overlap: p.json: \"forward_overlp\": isn't a field of a plan\n"
+  expect_run(level, [misspelled], CommandResult { exit_code: 2, stderr })
+}
+
+test "a camera can't have a tilt, but anything can have a name and a note" with scenarios {
+  tilted = over_level.replace("40}", `40, "tilt": 20}`)
+  labeled = over_level
+    .replace("40}", `40, "name": "Body 2", "note": "new lens"}`)
+    .replace(`"A1"`, `"A1", "note": "run-in"`)
+    .replace("]}]", `], "name": "L1", "note": "into the wind"}]`)
+    .replace(
+      `"lines"`,
+      `"forward_overlap": 80, "name": "Quarry road", "note": "second visit", "lines"`,
+    )
+  expect_run(level, [tilted, labeled], CommandResult {
+    exit_code: 2,
+    stdout: "{headings}q.json         0 m    70.0%     -  rejected     pass     0 of 2\n"
+      + "\nq.json was rejected on flat ground, but covers the terrain.\n",
+    stderr: "overlap: p.json: \"camera.tilt\": isn't a field of a camera\n",
+  })
+}
