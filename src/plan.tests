@@ -48,16 +48,19 @@ test "whatever the file's types allow can be converted" (file: PlanFile) {
   }
 }
 
-test "every photograph and corner in the file is read once, in order" (file: PlanFile) {
-  // Generated names often repeat, which would have the plan refused.
-  var named = copy file, listed = List<(PhotoEntry, F64)>()
-  for edit line in named.lines {
-    for edit photo in line.photos {
-      photo.name = "p{listed.size}"
-      listed.push((photo, line.heading))
-    }
+// Generated names often repeat, which would have the plan refused.
+fn with_unique_names(take file: PlanFile) -> PlanFile {
+  var named = file
+  for i, edit line in named.lines {
+    for j, edit photo in line.photos { photo.name = "p{i}-{j}" }
   }
 
+  named
+}
+
+test "every photograph and corner in the file is read once, in order" (file: PlanFile) {
+  named = with_unique_names(file)
+  listed = named.lines.flat_map(line => line.photos.map(photo => (photo, line.heading)))
   plan = read(json.encode(named))
   expect plan.required_photos == file.required_photos
   expect plan.boundary.corners.size == file.boundary.size
@@ -85,4 +88,95 @@ test "every photograph and corner in the file is read once, in order" (file: Pla
 // Half a micrometer is for rounding, and the rest for a float's own error at 100,000 km.
 fn is_about(micrometers: Int, meters: F64) -> Bool {
   (F64(micrometers) - meters * 1e6).abs() <= 0.52
+}
+
+// What README.md gives for each place, apart from `name` and `note`.
+table Place  | documented: Str {
+  plan       | "camera boundary required_photos lines forward_overlap side_overlap"
+  camera     | "focal_length_mm sensor_along_mm sensor_across_mm"
+  line       | "heading photos"
+  photograph | "east north altitude"
+}
+
+// An object in a plan's JSON. `path` is what goes before the name of a field of it.
+data Object { place: Place, path: Text }
+
+// They're in the order that they're written.
+fn objects_in(file: PlanFile) -> List<Object> {
+  var objects: List<Object> = [
+    Object { place: :plan, path: "" },
+    Object { place: :camera, path: "camera." },
+  ]
+  for i, line in file.lines {
+    objects.push(Object { place: :line, path: "lines[{i}]." })
+    for j in 0..line.photos.size {
+      objects.push(Object { place: :photograph, path: "lines[{i}].photos[{j}]." })
+    }
+  }
+
+  objects
+}
+
+// Writes the file with one more field, in the object at this position.
+fn with_field(file: PlanFile, object: Int, name: Str, value: Str) -> Text {
+  var parts = json.encode(file).split('{').map(part => "{part}")
+  parts[object + 1] = "{json.quote(name)}: {value}, {parts[object + 1]}"
+  parts.join("\{")
+}
+
+test "a field is refused wherever README.md doesn't give it, whatever it holds" (
+  drawn: PlanFile,
+  position: Size,
+  drawn_name: Text,
+  value: json.Sample,
+) {
+  file = with_unique_names(drawn)
+  objects = objects_in(file)
+  at = position % objects.size
+  Object { place, path } = objects[at]
+
+  // Another place's field is the likeliest mistake.
+  names = Place.all.flat_map(each => each.documented.words().map(word => "{word}"))
+  for name in names + ["Note", drawn_name] {
+    if name is "name" | "note" or place.documented.words().has(name) { continue }
+    message = "{json.quote(path + name)}: isn't a field of a {place.name}"
+    expect read(with_field(file, at, name, value.tree().json())) fails e and e.message == message
+  }
+}
+
+test "a name or a note changes nothing, and has to be text" (
+  drawn: PlanFile,
+  position: Size,
+  label: Text,
+) {
+  file = with_unique_names(drawn)
+  objects = objects_in(file)
+  at = position % objects.size
+  for field in ["name", "note"] {
+    if field == "name" and objects[at].place is :photograph { continue }
+    expect read(with_field(file, at, field, json.quote(label))) == read(json.encode(file))
+    for other in ["7", "null", `["a"]`, `{"tilt": 20}`] {
+      expect read(with_field(file, at, field, other)) fails e
+        and e.message.starts_with("\"{objects[at].path}{field}\": ")
+    }
+  }
+}
+
+test "the old checker's fields may hold anything" (value: json.Sample) {
+  field = each("forward_overlap", "side_overlap")
+  text = sample.replace(`"side_overlap": 25`, "\"{field}\": {value.tree().json()}")
+  expect read(text) == read(sample)
+}
+
+test "a plan with only known fields needn't be the strictest JSON" {
+  (from, to) = each(
+    (`photos": 2`, `photos": 2.0`),
+    ("25", `25, "side_overlap": 30`),
+    ("25", `{"a": 1, "a": 1e999}`),
+    ("25", "[".repeat(500) + "]".repeat(500)),
+    ("25", `25, "note": "cut inside an emoji \ud83d"`),
+    (`"heading"`, `"h\u0065ading"`),
+  )
+
+  expect read("\u{feff}" + sample.replace(from, to)) == read(sample)
 }
