@@ -13,8 +13,6 @@
 - **Does a ridge hide the ground behind it?** No. The spec counts frames that contain a cell, so
   lines of sight aren't traced, and a plan can pass with ground that's hidden in every photograph.
   Where a gap is above the cameras, the report still gives a shortfall, though only flying higher would close it.
-- **Should a plan with unknown fields be refused?** They're skipped without a word. So a `heading` or
-  a tilt on one photograph has no effect, and the plan is judged as if it weren't there.
 - **Should a grid be refused if its lines look damaged?** Only the total number of heights is checked,
   since rows may be wrapped and the last needn't end in a newline. So a file that's cut off inside its
   last height is accepted, and so is one with a height missing from one row and added to another.
@@ -33,6 +31,7 @@
 5. Ground of unknown height is never taken as covered.
 6. The older checker's opinion never changes the verdict over the terrain.
 7. A plan with a camera at or below the known ground under it never gets a verdict.
+8. A plan with an unknown field never gets a verdict.
 
 ## Other rules
 - Lengths are rounded to a micrometer, and so is each line of the grid, by itself. A frame's edge
@@ -45,6 +44,8 @@
 - A boundary that crosses itself includes all the ground that it winds around.
 - Where an outline doubles back along itself, as in a spike, that stretch puts no cell inside it.
 - A plan that names two photographs alike is refused. Two at one position both count.
+- A `name` or a `note` that isn't text, even null, has the plan refused.
+- Only one unknown field is named, and it's reported ahead of a field that's missing or wrong.
 - A plan with a bad boundary and a camera in the ground is refused for its boundary.
 - A plan that can't be judged is reported on standard error, and the others are still judged.
 - The older checker averages the known heights inside the boundary. If there are none, or it raises

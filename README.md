@@ -89,7 +89,10 @@ or 9,000 m or higher. A hole inside the boundary fails the plan.
   only over holes, is accepted. The message names the first such photograph, and counts them all.
 - The older checker asks for 60% forward and 30% side overlap, unless the plan has its own
   `forward_overlap` or `side_overlap`. It expects parallel lines, listed in order across the site.
-- Any other field is ignored.
+- The plan, the camera, a line and a photograph may each have a `name` and a `note`, which hold text
+  and change nothing. A photograph must have its `name`, which the report uses.
+- A plan with any other field, or with one of these in another place, is refused. The message names
+  the field and its place, counting from 0, as in `"lines[0].photos[2].heading"`.
 
 ## What's proved
 These hold for every terrain and plan, once they've been read. A cell is taken as a level square, and

@@ -3,6 +3,7 @@ import json { Json }
 import ./boundary { Boundary }
 import ./frame { Camera, FocalLength, Frame, SensorSide }
 import ./geometry { Coordinate, Direction, Height, Point, from_meters }
+import ./plan_fields
 
 pub type RequiredPhotos = Int where it >= 1
 
@@ -13,7 +14,7 @@ pub fn Plan.frames(self) -> List<Frame> { @photos.map(photo => photo.frame) }
 
 pub data PlanError { message: Text }
 
-// Other fields are skipped, since the older checker reads some that aren't needed here.
+// Other fields are skipped here. plan_fields.stet says which ones a plan may have.
 data PlanFile is Json {
   camera: CameraEntry,
   boundary: Outline,
@@ -34,6 +35,8 @@ type FocalMm = F64 where 1.0 <= it <= 10_000.0, "must be 1 to 10000"
 type SensorMm = F64 where 0.001 <= it <= 1000.0, "must be 0.001 to 1000"
 
 pub fn read(text: Str) -> Plan {
+  // This comes first, so that a misspelled field is named as it's written.
+  plan_fields.check(text) catch e { fail PlanError { message: e.message } }
   file = json.decode<PlanFile>(text) catch e { fail PlanError { message: "{e}" } }
   camera = Camera {
     focal_length: length(file.camera.focal_length_mm / 1000.0),

@@ -37,7 +37,8 @@ test "a mistake is refused, and its place is named" {
   expect problem("110", "1e7") == `"lines[1].photos[0].altitude": must be within 1,000 km of 0`
   expect problem(`h_mm": 40`, `h_mm": 0`) == `"camera.focal_length_mm": must be 1 to 10000`
   expect problem(`photos": 2`, `photos": 0`) == `"required_photos": must be at least 1`
-  expect problem("required_photos", "required") == `"required_photos": is needed`
+  expect problem(`"required_photos": 2,`, "") == `"required_photos": is needed`
+  expect problem("required_photos", "required") == `"required": isn't a field of a plan`
   expect problem("side_overlap", "required_photos") == `"required_photos": appears twice`
 }
 
@@ -179,4 +180,10 @@ test "a plan with only known fields needn't be the strictest JSON" {
   )
 
   expect read("\u{feff}" + sample.replace(from, to)) == read(sample)
+}
+
+test "an unknown field can't hide in the first of two objects with one name" {
+  tilted =
+    `"camera": {"focal_length_mm": 4, "sensor_along_mm": 2, "sensor_across_mm": 4, "tilt": 9}`
+  expect problem(`"camera"`, "{tilted}, \"camera\"") == `"camera": appears twice`
 }
