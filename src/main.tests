@@ -293,3 +293,30 @@ test "a camera can't have a tilt, but anything can have a name and a note" with 
     stderr: "overlap: p.json: \"camera.tilt\": isn't a field of a camera\n",
   })
 }
+
+test "an average that rounds to 0 m has no minus sign" with scenarios {
+  (heights, shown) =
+    each(("-0.3 -0.1", " 0"), ("-0.499999 -0.5", " 0"), ("-0 -0.0", " 0"), ("-0.5 -0.5", "-1"))
+
+  stdout = "{headings}p.json        {shown} m    70.0%     -  approved     pass     0 of 2\n"
+  expect_run(level.replace("\n0 0\n", "\n{heights}\n"), [over_level], CommandResult { stdout })
+}
+
+test "a position or a height that rounds to 0 m has no minus sign" with scenarios {
+  // The first grid's corner is just short of 0, and so is the center of the second's first cell.
+  (corner, expected) = each(
+    ("xllcorner -0.0004\nyllcorner -10.0004", "corner is east 0, north 0.\n"),
+    ("xllcorner -5.0004\nyllcorner -5.0004", "at east 0, north 0, height 0 m\n"),
+  )
+
+  grid = "ncols 1\nnrows 1\ncellsize 10\n{corner}\n-0.0004\n"
+  plan = over_level
+    .replace("[[0, 0], [20, 0], [20, 10], [0, 10]]", "[[1, -1], [2, -1], [2, -2]]")
+    .replace(`"required_photos": 1`, `"required_photos": 3`)
+  with_tool(() => {
+    write_file("t.asc", grid)
+    write_file("p.json", plan)
+    report = run_command("t.asc p.json").stdout
+    expect report.contains(expected) and not report.contains("-0")
+  })
+}

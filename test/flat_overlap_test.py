@@ -1,14 +1,18 @@
 #!/usr/bin/env python3
 """Tests the older checker by itself."""
 
+import io
 import sys
 import unittest
+from contextlib import redirect_stdout
 from pathlib import Path
 
-sys.dont_write_bytecode = True
-sys.path.insert(0, str(Path(__file__).resolve().parent.parent / "legacy"))
+PROJECT = Path(__file__).resolve().parent.parent
 
-from flat_overlap import Result, check
+sys.dont_write_bytecode = True
+sys.path.insert(0, str(PROJECT / "legacy"))
+
+from flat_overlap import Result, check, main
 
 # From 1,000 m above the ground, a photograph is 500 m along the line and 1,000 m across it.
 CAMERA = {"focal_length_mm": 40, "sensor_along_mm": 20, "sensor_across_mm": 40}
@@ -51,6 +55,11 @@ class FlatOverlap(unittest.TestCase):
     def test_a_plan_without_a_pair_of_photographs_is_rejected(self):
         for flight in [plan(), plan(line(0, [])), plan(line(0, [0]))]:
             self.assertEqual(check(flight, [200]), Result(200, None, None, False))
+
+    def test_an_average_that_rounds_to_zero_has_no_minus_sign(self):
+        with redirect_stdout(io.StringIO()) as output:
+            main([str(PROJECT / "examples" / "original.json"), "-0.04"])
+        self.assertEqual(output.getvalue().splitlines()[0], "average ground 0.0 m")
 
 
 unittest.main()
