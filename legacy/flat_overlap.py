@@ -79,7 +79,7 @@ def main(arguments):
     with open(arguments[0], encoding="utf-8") as file:
         result = check(json.load(file), [float(height) for height in arguments[1:]])
 
-    print(f"average ground {result.average_ground:.1f} m")
+    print(f"average ground {result.average_ground:z.1f} m")
     for name, percent in [("forward", result.forward_overlap), ("side", result.side_overlap)]:
         if percent is not None:
             print(f"{name} overlap {percent:.1f}%")

@@ -43,7 +43,7 @@ pub fn compare(verdicts: [Verdict]) -> Text {
 fn Verdict.row(self) -> List<Text> {
   flat: List<Text> = match @flat {
     :given(result) => [
-      "{result.average_ground.to_fixed(0)} m",
+      "{result.average_ground.round_to(0).to_fixed(0)} m",  // to_fixed alone can give "-0".
       percent(result.forward_overlap),
       percent(result.side_overlap),
       if result.is_approved { "approved" } else { "rejected" },
