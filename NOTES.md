@@ -1,27 +1,7 @@
 # Notes
 
 ## Open questions about the spec
-- **When does a frame contain a cell?** Only when it shows the whole cell, taken as a level square
-  at the cell's height. Testing just the center would pass a plan with a gap between two centers.
-  The cost is that cells which are large beside a footprint can fail a plan that a finer grid passes.
-- **Which cells are inside the boundary?** Every cell with any area inside it, so that a narrow
-  corridor can't slip between the centers. A cell that it only touches is outside.
-- **Which heights are unknown?** The grid's `NODATA_value`, and any that no land has: -500 m or
-  lower, and 9,000 m or higher. That catches markers that the header doesn't name. The cost is that a
-  seabed, or a site whose local datum is far from sea level, shows as holes until it's shifted. An
-  unnamed marker that could be land, such as 0 or -99, can't be told from ground.
-- **Does a ridge hide the ground behind it?** No. The spec counts frames that contain a cell, so
-  lines of sight aren't traced, and a plan can pass with ground that's hidden in every photograph.
-  Where a gap is above the cameras, the report still gives a shortfall, though only flying higher would close it.
-- **Should a grid be refused if its lines look damaged?** Only the total number of heights is checked,
-  since rows may be wrapped and the last needn't end in a newline. So a file that's cut off inside its
-  last height is accepted, and so is one with a height missing from one row and added to another.
-- **Is ground inside two loops that run opposite ways part of the survey?** No, since that's how an
-  outline leaves out a hole. But it also leaves out the overlap of two plots that are traced that way.
-- **Which photographs are "on either side"?** The one whose frame comes nearest to showing a gap's
-  thinnest cell, and the one that comes nearest from the opposite side.
-- **Where is the older checker?** None was supplied, so it's written here first, from the usual
-  formulas for forward and side overlap. No file formats were given either: README.md has ours.
+None.
 
 ## Rules that must always hold
 1. A cell's count is the number of listed photographs whose frames contain it.
@@ -34,6 +14,19 @@
 8. A plan with an unknown field never gets a verdict.
 
 ## Other rules
+- A frame contains a cell only when the whole cell is in it, taken as a level square at the cell's
+  height. So cells that are large beside a footprint can fail a plan that a finer grid passes.
+- A count is of frames, and lines of sight aren't traced. Where a gap is above the cameras, the report
+  still gives a shortfall, though only flying higher would close it.
+- A cell that the boundary only touches is outside it.
+- A seabed at -500 m or lower, or a site whose local datum is far from sea level, shows as holes until
+  it's shifted.
+- A grid's rows may be wrapped over lines, and the last needn't end in a newline.
+- The photographs "on either side" of a gap are the one whose frame comes nearest to showing its
+  thinnest cell, and the one that comes nearest from the opposite side.
+- The older checker is legacy/flat_overlap.py, written here from the usual formulas for forward and
+  side overlap. The file formats are the ones in README.md.
+- No number in the report is a negative zero.
 - Lengths are rounded to a micrometer, and so is each line of the grid, by itself. A frame's edge
   counts as inside it.
 - To keep the arithmetic exact, positions are within 100,000 km of 0, altitudes within 1,000 km,
@@ -41,7 +34,8 @@
 - A cell with no height has a count of 0. So does one that's level with every camera, or above them.
 - A height matches `NODATA_value` if they're the same as 32-bit floats, or are both NaN. Any other
   that isn't a number has the grid refused.
-- A boundary that crosses itself includes all the ground that it winds around.
+- A boundary that crosses itself includes all the ground that it winds around, except where two
+  loops that run opposite ways overlap.
 - Where an outline doubles back along itself, as in a spike, that stretch puts no cell inside it.
 - A plan that names two photographs alike is refused. Two at one position both count.
 - A `name` or a `note` that isn't text, even null, has the plan refused.

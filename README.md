@@ -5,8 +5,15 @@ average ground height can leave gaps on a ridge. This command projects a grid of
 downward-facing photograph, and counts the photographs that contain each cell. It sets that verdict
 beside the older Python checker's, and maps the gaps, with the photographs on either side.
 
-It doesn't check whether a ridge hides the ground behind it, or whether the aircraft clears the ground
-between photographs.
+## Limits
+A plan can pass in spite of any of these.
+- Ground that's hidden behind a cliff counts as covered. A count is of frames, and lines of sight
+  aren't traced.
+- Only the camera positions are checked against the ground, with no margin. The path between them isn't.
+- An unnamed marker that could be land, such as 0 or -99, is taken as ground.
+- A grid is checked only for its total number of heights, so one that's cut off inside its last height
+  is accepted. So is one with a height missing from one row and added to another.
+- Where two loops of a boundary run opposite ways, their overlap is left out of the survey.
 
 ## Running it
 The build needs Python 3.11 or later and a C compiler. Keep tmp/main.foreign beside the program.
@@ -133,6 +140,9 @@ The proofs are about calls that finish. They don't rule out a crash, or running 
 ## What's only tested
 - Reading the files, placing the grid's cells, and turning headings into directions. The proofs take
   these as given, so they're tried on generated files as well as examples.
+- That a plan with an unknown field is refused, and that a name or a note changes nothing. Each is tried
+  in every place of generated plans.
+- The message about cameras in the ground: which one it names, its heights and its count.
 - That a cell with no area inside the boundary is left out, as beside an edge or along a spike. A slip
   there could fail a good plan, or pass one that encloses nothing. A slow model checks it.
 - Which cells make up each gap, and which is the worst. Which photographs are nearest on opposite
@@ -142,7 +152,7 @@ The proofs are about calls that finish. They don't rule out a crash, or running 
 - That steep ground, or a long list of gaps, takes only a few times as long as a plain.
 
 A separate model in Python checks the built program's maps, totals and exit codes on random flights,
-with boundaries that cross themselves and double back.
+with boundaries that cross themselves and double back, and with cameras in the ground.
 
 ## What's checked as it runs
 Indexes, ranges and arithmetic that the compiler couldn't prove safe are checked, so a bug there stops
