@@ -12,6 +12,10 @@ None.
 6. The older checker's opinion never changes the verdict over the terrain.
 7. A plan with a camera at or below the known ground under it never gets a verdict.
 8. A plan with an unknown field never gets a verdict.
+9. A plan that's written as a repair is accepted and passes, when it's checked over the same terrain.
+10. A repair keeps the boundary, camera and required count, and every original photograph, moved only
+    by the climb.
+11. No existing file is ever changed.
 
 ## Other rules
 - A frame contains a cell only when the whole cell is in it, taken as a level square at the cell's
@@ -52,3 +56,16 @@ None.
   that's crosswise to the nearest frame counts only if both of its frames are squarely beside the cell.
 - Only the first 26 listed gaps get letters. A letter is left off the map if it's beyond the edge, or
   another has its square. A gap's letter comes before a camera's, and then the larger gap's.
+- A place for an added photograph is rounded to a micrometer, and a half goes up. Two photographs have
+  the same east and north if they do to a micrometer. A place off the grid, or over a hole, is usable.
+- No climb is tried that would take a camera above 1,000 km, since that plan would be refused. The
+  report still gives the limit in use.
+- Only photographs' names count as names that the plan already has. An added photograph has no note.
+- A climb is a length, so it's written without commas, as in "1500 m". A count has them.
+- OUT has one photograph or corner on each line, and its fields in the order that they were given. An
+  altitude keeps the decimals that it's written with, but one that's negative or has an exponent may
+  be rounded to a micrometer.
+- Anything at OUT has the run refused, even a folder or a broken link, and even if the plan needs no
+  repair. So does a file that appears there while the repair is being worked out.
+- OUT is written whole or not at all, before the report is printed. Its folder isn't created.
+- `--max-climb` without `--repair` has its range checked, and changes nothing.
