@@ -2,7 +2,7 @@ import ./geometry { Point }
 import ./samples { frame_at, point, terrain_of }
 
 fn is_found(terrain: Terrain, frame: Frame) -> Bool {
-  not find_buried(terrain, [Photo { name: "p1", frame }]).is_empty()
+  not find_buried(terrain, [Photo { name: "p1", line: 0, frame }]).is_empty()
 }
 
 test "a camera is over a cell right up to its edges and corners, and no farther" {

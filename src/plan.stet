@@ -7,7 +7,9 @@ import ./plan_fields
 
 pub type RequiredPhotos = Int where it >= 1
 
-pub data Photo { name: Text, frame: Frame }
+// `line` counts from 0, in the order of the file.
+pub data Photo { name: Text, line: Size, frame: Frame }
+
 pub data Plan { boundary: Boundary, required_photos: RequiredPhotos, photos: List<Photo> }
 
 pub fn Plan.frames(self) -> List<Frame> { @photos.map(photo => photo.frame) }
@@ -45,7 +47,7 @@ pub fn read(text: Str) -> Plan {
   }
 
   var photos = List<Photo>(), names = Set<Text>()
-  for line in file.lines {
+  for index, line in file.lines {
     heading = Direction.from_heading(line.heading)
     for photo in line.photos {
       // A row that was pasted twice would count as a second view of the ground.
@@ -54,7 +56,7 @@ pub fn read(text: Str) -> Plan {
 
       position = to_point(photo.east, photo.north)
       frame = Frame { camera, position, altitude: length(photo.altitude), heading }
-      photos.push(Photo { name: photo.name, frame })
+      photos.push(Photo { name: photo.name, line: index, frame })
     }
   }
 

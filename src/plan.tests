@@ -23,8 +23,8 @@ test "each photograph takes the plan's camera and its line's heading" {
     boundary: Boundary { corners: [point(0, 0), point(60, 0), point(60, 10)] },
     required_photos: 2,
     photos: [
-      Photo { name: "a1", frame: frame_at(1, 2, 100, heading: 0) },
-      Photo { name: "b1", frame: frame_at(61, -2, 110, heading: 180) },
+      Photo { name: "a1", line: 0, frame: frame_at(1, 2, 100, heading: 0) },
+      Photo { name: "b1", line: 1, frame: frame_at(61, -2, 110, heading: 180) },
     ],
   }
 }

@@ -42,11 +42,11 @@ fn known_height(meters: Int) -> Height? {
   if meters == -9999 { none } else { meters * meter }
 }
 
-// The photographs are named p1, p2 and so on.
+// The photographs are named p1, p2 and so on, and are on one line.
 pub fn plan_of(area: Rectangle, required_photos: Int, frames: [Frame]) -> Plan {
   Plan {
     boundary: Boundary { corners: copy area.corners()[..] },
     required_photos,
-    photos: List.filled_by(frames.size, i => Photo { name: "p{i + 1}", frame: frames[i] }),
+    photos: List.filled_by(frames.size, i => Photo { name: "p{i + 1}", line: 0, frame: frames[i] }),
   }
 }
