@@ -1,7 +1,9 @@
 // Values that several modules' tests use. All of their arguments are in meters.
+import random
 import ./boundary { Boundary }
 import ./frame { Camera, Frame }
 import ./geometry { Cell, Coordinate, Direction, Point, Height, Rectangle, meter }
+import ./patches { Patch }
 import ./plan { Photo, Plan }
 import ./terrain { Terrain }
 
@@ -49,4 +51,24 @@ pub fn plan_of(area: Rectangle, required_photos: Int, frames: [Frame]) -> Plan {
     required_photos,
     photos: List.filled_by(frames.size, i => Photo { name: "p{i + 1}", line: 0, frame: frames[i] }),
   }
+}
+
+pub fn patch(west: Int, south: Int, height: Int) -> Patch {
+  Patch { area: square(west, south, 10), height: height * meter }
+}
+
+// Enough to be split several times, with a few pits and peaks.
+pub fn scattered_patches(edit rng: random.Rng) -> List<Patch> {
+  List.filled_by(rng.below(200), _ => {
+    height = if rng.below(20) == 0 { rng.below(1000) - 400 } else { rng.below(40) }
+    patch(10 * rng.below(30), 10 * rng.below(30), height)
+  })
+}
+
+// The highest of them see all of the scattered patches.
+pub fn scattered_frames(edit rng: random.Rng) -> List<Frame> {
+  List.filled_by(rng.below(30), _ => {
+    altitude = rng.below(if rng.below(5) == 0 { 2000 } else { 300 })
+    frame_at(rng.below(400) - 50, rng.below(400) - 50, altitude, rng.below(360))
+  })
 }
