@@ -13,6 +13,13 @@ pub spec fn is_buried(frame: Frame, terrain: Terrain) -> Bool {
   }
 }
 
+pub fn is_clear(frame: Frame, terrain: Terrain) -> Bool {
+  claim result == not is_buried(frame, terrain)
+
+  ground = terrain.highest_at(frame.position) else return true
+  frame.altitude > ground
+}
+
 // A photograph whose camera is buried, and the height of the highest cell that it's over.
 pub data Buried { photo: Photo, ground: Height }
 
