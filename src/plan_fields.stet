@@ -11,11 +11,14 @@ table Place  | fields: Str {
 
 pub data FieldError { message: Text }
 
+pub fn parse(text: Str) -> json.Doc {
+  json.parse_with(text, json.Options { allow_duplicates: true, keep_deeper_raw: true })
+}
+
 // A listed field that's missing, repeated or of the wrong type is left for `plan.read` to report.
 // `json.decode_strict` won't do, as it doesn't name the field, and refuses a count such as 2.0.
 pub fn check(text: Str) {
-  options = json.Options { allow_duplicates: true, keep_deeper_raw: true }
-  plan = json.parse_with(text, options) catch e { fail FieldError { message: "{e}" } }
+  plan = parse(text) catch e { fail FieldError { message: "{e}" } }
   check_object(plan.root(), :plan, "")
   check_object(plan.at("camera"), :camera, "camera.")
   for i, line in plan.at("lines").as_list() else json.no_items {
