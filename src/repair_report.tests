@@ -1,0 +1,28 @@
+import ./frame { Frame }
+import ./geometry { Point }
+import ./samples { frame_at, plan_of, square }
+
+fn described(climb: Climb, added: [Photo], climb_alone: Climb?) -> Text {
+  plan = plan_of(square(0, 0, 10), 1, [])
+  describe(:found(Repair { plan, climb, added: copy added, climb_alone }), 10_000)
+}
+
+test "counts have commas, and lengths don't" {
+  photo = Photo { name: "A1b", line: 0, frame: frame_at(430_100, -5, 2500) }
+  text = described(1500, List.filled(1200, photo), none)
+  expect text.starts_with("\n== Repair ==\n\nClimb 1500 m and add 1,200 photographs.\n")
+  expect text.count("  A1b at east 430100, north -5, altitude 2500\n") == 1200
+  expect text.ends_with("\nClimbing alone would take more than 10000 m.\n")
+}
+
+test "a position is rounded to a millimeter, and is never a negative zero" {
+  frame = Frame { ..frame_at(0, 0, 100), position: Point { east: 1_234_567, north: -400 } }
+  expect described(0, [Photo { name: "A1b", line: 0, frame }], 3)
+    .contains("  A1b at east 1.235, north 0, altitude 100\n")
+}
+
+test "a name can't add lines to the report" {
+  photo = Photo { name: "A1\nWrote x\u{1b}b", line: 0, frame: frame_at(0, 0, 100) }
+  text = described(0, [photo], 3)
+  expect text.lines().size == 6 and not text.contains("\u{1b}")
+}
