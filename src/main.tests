@@ -1,5 +1,5 @@
 // These tests run the real main on a simulated machine.
-import server/scenarios { CommandResult, run_command, start_command, write_file }
+import server/scenarios { CommandResult, read_file, run_command, start_command, write_file }
 
 // A strip 100 m long and 20 m wide, with a ridge across it.
 const ridge = """
@@ -318,5 +318,115 @@ test "a position or a height that rounds to 0 m has no minus sign" with scenario
     write_file("p.json", plan)
     report = run_command("t.asc p.json").stdout
     expect report.contains(expected) and not report.contains("-0")
+  })
+}
+
+fn grid_of(rows: [Str]) -> Text {
+  "ncols {rows[0].words().count()}\nnrows {rows.size}\nxllcorner 0\nyllcorner 0\ncellsize 10\n"
+    + "NODATA_value -9999\n{rows.join("\n")}\n"
+}
+
+// The scene's files are t.asc and p.json.
+fn with_survey(rows: [Str], plan_json: Str, scene: fn()) {
+  grid = grid_of(rows)
+  scenarios.run(main, autostart: false, files: [("t.asc", grid), ("p.json", plan_json)], scene)
+}
+
+const repair_command = "t.asc p.json --repair out.json"
+
+const bump = ["0 0 0 30 30 0 0 0 0"]
+const over_bump = `
+  {"camera": {"focal_length_mm": 40, "sensor_along_mm": 20, "sensor_across_mm": 40},
+   "boundary": [[0, 0], [90, 0], [90, 10], [0, 10]], "required_photos": 1,
+   "lines": [{"heading": 90, "photos": [{"name": "A1", "east": 15, "north": 5, "altitude": 100},
+                                        {"name": "A2", "east": 55, "north": 5, "altitude": 100},
+                                        {"name": "A3", "east": 75, "north": 5, "altitude": 100}]}]}
+  `
+
+const bump_report = """
+  Plan    Avg ground  Forward  Side  Old checker  Terrain  Thin cells
+  p.json         7 m    14.2%     -  rejected     FAIL     1 of 9
+
+  == p.json needs 1 photograph of each cell ==
+
+  . .a. 0A. .a. . .
+
+  North is up. Squares are 10 m, and the top left corner is east 0, north 10.
+  . covered   0-9 too few photographs (+ is 10 or more)   ? no height
+  A a gap's worst cell   a the cameras on either side of it
+
+  Gap A: 1 cell, down to 0 photographs at east 35, north 5, height 30 m
+    to the west: A1, whose frame is 7.5 m short
+    to the east: A2, whose frame is 7.5 m short
+
+  == Repair ==
+
+  Climb 0 m and add 1 photograph.
+    A1b at east 35, north 5, altitude 100
+  Climbing alone would take 30 m.
+
+  """
+
+test "a repair is reported after the gaps, and the plan as given still fails" with scenarios {
+  with_survey(bump, over_bump, () => {
+    expect run_command(repair_command)
+      == CommandResult { exit_code: 1, stdout: "{bump_report}Wrote out.json.\n" }
+    expect run_command("t.asc out.json").exit_code == 0
+    expect read_file("p.json") == over_bump
+  })
+}
+
+test "a file that exists is never replaced, even if the plan needs no repair" with scenarios {
+  (out, rows) = (each("p.json", "t.asc", "empty"), each(bump, ["0 0 0 0 0 0 0 0 0"]))
+  stderr = "overlap: {out}: exists already, and --repair only writes a new file\n"
+  with_survey(rows, over_bump, () => {
+    write_file("empty", "")
+    had = read_file(out)
+    expect run_command("t.asc p.json --repair {out}") == CommandResult { exit_code: 2, stderr }
+    expect read_file(out) == had
+  })
+}
+
+test "nothing is repaired for two plans, a refused plan or a limit out of range" with scenarios {
+  with_survey(bump, over_bump, () => {
+    expect run_command("t.asc p.json missing.json --repair out.json")
+      == CommandResult { exit_code: 2, stderr: "overlap: --repair takes only one plan\n" }
+    for limit in ["-1", "10001", "1.5"] {
+      result = run_command("{repair_command} --max-climb {limit}")
+      expect result.exit_code == 2 and result.stdout == "" and result.stderr.contains("--max-climb")
+    }
+
+    write_file("p.json", over_bump.replace("A2", "A1"))
+    expect run_command(repair_command)
+      == CommandResult { exit_code: 2, stderr: "overlap: p.json: A1 is listed twice\n" }
+    expect read_file("out.json") is none
+  })
+}
+
+test "--max-climb by itself changes nothing" with scenarios {
+  with_survey(bump, over_bump, () => {
+    expect run_command("t.asc p.json --max-climb 10000") == run_command("t.asc p.json")
+  })
+}
+
+test "a repair that can't be written is still reported" with scenarios {
+  with_survey(bump, over_bump, () => {
+    expect run_command("t.asc p.json --repair no/out.json") == CommandResult {
+      exit_code: 3,
+      stdout: bump_report,
+      stderr: "overlap: the repair couldn't be written: no/out.json: no such file or folder\n",
+    }
+
+    scenarios.set_disk_fault(:full)
+    result = run_command(repair_command)
+    expect result.exit_code == 3 and result.stdout == bump_report
+    expect read_file("out.json") is none
+  })
+}
+
+test "of two repairs to one file at once, one is written and the other refused" with scenarios {
+  with_survey(bump, over_bump, () => {
+    write_file("q.json", over_bump.replace("A1", "B1"))
+    scenarios.check_concurrent(repair_command, "t.asc q.json --repair out.json")
   })
 }
