@@ -430,3 +430,199 @@ test "of two repairs to one file at once, one is written and the other refused" 
     scenarios.check_concurrent(repair_command, "t.asc q.json --repair out.json")
   })
 }
+
+const peaks = [
+  "0 0 0 0 0 0", "0 0 0 0 0 0", "0 0 0 0 0 0", "0 0 47.5 0 0 0", "0 0 0 0 0 0", "0 0 0 0 0 0",
+  "0 0 0 40 40 0",
+]
+
+const over_peaks = `
+  {"camera": {"focal_length_mm": 40, "sensor_along_mm": 20, "sensor_across_mm": 40},
+   "boundary": [[0, 0], [60, 0], [60, 70], [0, 70]], "required_photos": 2,
+   "lines": [{"heading": 90, "photos": [{"name": "A1", "east": -5, "north": 5, "altitude": 100},
+                                        {"name": "A2", "east": 15, "north": 5, "altitude": 100},
+                                        {"name": "A3", "east": 40, "north": 5, "altitude": 102},
+                                        {"name": "A2b", "east": 65, "north": 5, "altitude": 100}]},
+             {"heading": 270, "photos": [{"name": "B1", "east": 65, "north": 67, "altitude": 100},
+                                         {"name": "B2", "east": 40, "north": 67, "altitude": 100},
+                                         {"name": "B3", "east": 15, "north": 67, "altitude": 100},
+                                         {"name": "B4", "east": -5, "north": 67, "altitude": 100}]}],
+   "name": "Ridge", "note": "Second try", "forward_overlap": 40}
+  `
+
+const peaks_report = """
+  Plan    Avg ground  Forward   Side  Old checker  Terrain  Thin cells
+  p.json         3 m    48.4%  36.2%  approved     FAIL     3 of 42
+
+  p.json was approved on flat ground, but leaves gaps.
+
+  == p.json needs 2 photographs of each cell ==
+
+  . .b. . . .
+  . . . . . .
+  . . . . . .
+  . . 0B. . .
+  . . . . . .
+  . . . . . .
+  . .a. 1A1 .
+
+  North is up. Squares are 10 m, and the top left corner is east 0, north 70.
+  . covered   0-9 too few photographs (+ is 10 or more)   ? no height
+  A a gap's worst cell   a the cameras on either side of it
+
+  Gap A: 2 cells, down to 1 photograph at east 35, north 5, height 40 m
+    to the west: A2, whose frame is 10 m short
+    to the east: A2b, whose frame is 20 m short
+  Gap B: 1 cell, down to 0 photographs at east 25, north 35, height 47.5 m
+    to the south: A2, whose frame is 9 m short
+    to the north: B3, whose frame is 11 m short
+
+  """
+
+test "a repair may both climb and add, and then needs no repair itself" with scenarios {
+  first = """
+
+    == Repair ==
+
+    Climb 17 m and add 2 photographs.
+      A2b+ at east 27.5, north 5, altitude 118
+      A2c at east 33.75, north 5, altitude 118.5
+    Climbing alone would take 40 m.
+    Wrote out.json.
+
+    """
+  second = """
+    Plan      Avg ground  Forward   Side  Old checker  Terrain  Thin cells
+    out.json         3 m    56.1%  45.7%  approved     pass     0 of 42
+
+    == Repair ==
+
+    The plan needs no repair.
+
+    """
+  with_survey(peaks, over_peaks, () => {
+    expect run_command(repair_command)
+      == CommandResult { exit_code: 1, stdout: peaks_report + first }
+    expect run_command("t.asc out.json --repair again.json") == CommandResult { stdout: second }
+    expect read_file("again.json") is none
+  })
+}
+
+test "nothing is written if the climb would be over the limit" with scenarios {
+  stdout = "{peaks_report}\n== Repair ==\n\nNo repair within a climb of 16 m.\n"
+  with_survey(peaks, over_peaks, () => {
+    expect run_command("{repair_command} --max-climb 16") == CommandResult { exit_code: 1, stdout }
+    expect read_file("out.json") is none
+  })
+}
+
+// Flies east, with two photographs at these positions.
+fn two_photos(boundary: Str, first: (Int, Int), second: (Int, Int), altitude: Int) -> Text {
+  photos = [("A1", first), ("A2", second)].map(((name, (east, north))) => {
+    "\{\"name\": \"{name}\", \"east\": {east}, \"north\": {north}, \"altitude\": {altitude}}"
+  })
+
+  `{"camera": {"focal_length_mm": 40, "sensor_along_mm": 20, "sensor_across_mm": 40},`
+    + "\"boundary\": {boundary}, \"required_photos\": 1,"
+    + `"lines": [{"heading": 90, "photos": [`
+    + photos.join(",")
+    + "]}]}"
+}
+
+test "a place isn't used until it has climbed out of the ground" with scenarios {
+  stdout = """
+    Plan    Avg ground  Forward  Side  Old checker  Terrain  Thin cells
+    p.json         0 m     0.0%     -  rejected     FAIL     1 of 1
+
+    == p.json needs 1 photograph of each cell ==
+
+    0A
+
+    North is up. Squares are 10 m, and the top left corner is east 40, north 10.
+    . covered   0-9 too few photographs (+ is 10 or more)   ? no height
+    A a gap's worst cell   a the cameras on either side of it
+
+    Gap A: 1 cell, down to 0 photographs at east 45, north 5, height 0 m
+      to the west: A1, whose frame is 20 m short
+      to the east: A2, whose frame is 20 m short
+
+    == Repair ==
+
+    Climb 4 m and add 1 photograph.
+      A1b at east 45, north 15, altitude 104
+    Climbing alone would take more than 4 m.
+    Wrote out.json.
+
+    """
+  plan_json = two_photos("[[40, 0], [50, 0], [50, 10], [40, 10]]", (5, 15), (85, 15), 100)
+  with_survey(["0 0 103 103 103 103 103 0 0", "0 0 0 0 0 0 0 0 0"], plan_json, () => {
+    expect run_command("{repair_command} --max-climb 4") == CommandResult { exit_code: 1, stdout }
+    expect run_command("t.asc out.json").exit_code == 0
+  })
+}
+
+test "a repair may be only a climb" with scenarios {
+  stdout = """
+    Plan    Avg ground  Forward  Side  Old checker  Terrain  Thin cells
+    p.json         0 m   100.0%     -  approved     FAIL     1 of 5
+
+    p.json was approved on flat ground, but leaves gaps.
+
+    == p.json needs 1 photograph of each cell ==
+
+    0A
+    .
+    .
+    .
+    .a
+
+    North is up. Squares are 10 m, and the top left corner is east 0, north 50.
+    . covered   0-9 too few photographs (+ is 10 or more)   ? no height
+    A a gap's worst cell   a the cameras on either side of it
+
+    Gap A: 1 cell, down to 0 photographs at east 5, north 45, height 0 m
+      to the south: A1, whose frame is 5 m short
+      to the north: no photograph that misses it
+
+    == Repair ==
+
+    Climb 10 m and add 0 photographs.
+    Climbing alone would take 10 m.
+    Wrote out.json.
+
+    """
+  plan_json = two_photos("[[0, 0], [10, 0], [10, 50], [0, 50]]", (5, 5), (5, 5), 80)
+  with_survey(["0", "0", "0", "0", "0"], plan_json, () => {
+    expect run_command(repair_command) == CommandResult { exit_code: 1, stdout }
+    expect run_command("t.asc out.json").exit_code == 0
+  })
+}
+
+test "a hole inside the boundary can't be repaired" with scenarios {
+  stdout = """
+    Plan    Avg ground  Forward  Side  Old checker  Terrain  Thin cells
+    p.json         0 m    60.0%     -  approved     FAIL     1 of 3
+
+    p.json was approved on flat ground, but leaves gaps.
+
+    == p.json needs 1 photograph of each cell ==
+
+    . ?A.
+
+    North is up. Squares are 10 m, and the top left corner is east 0, north 10.
+    . covered   0-9 too few photographs (+ is 10 or more)   ? no height
+    A a gap's worst cell   a the cameras on either side of it
+
+    Gap A: 1 cell with no height in the grid, starting at east 15, north 5
+
+    == Repair ==
+
+    No repair: the boundary has ground with no height.
+
+    """
+  plan_json = two_photos("[[0, 0], [30, 0], [30, 10], [0, 10]]", (5, 5), (25, 5), 100)
+  with_survey(["0 -9999 0"], plan_json, () => {
+    expect run_command(repair_command) == CommandResult { exit_code: 1, stdout }
+    expect read_file("out.json") is none
+  })
+}
