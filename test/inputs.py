@@ -2,6 +2,7 @@
 
 import json
 import os
+import resource
 import subprocess
 
 # Where the grids' southwest corner is. The numbers are as large as real UTM coordinates.
@@ -26,3 +27,8 @@ def write_plan(boundary, required_photos, lines):
 def run(*options):
     command = [os.environ["PROGRAM"], "terrain.asc", "plan.json", *options]
     return subprocess.run(command, capture_output=True, text=True)
+
+
+def processor_seconds():
+    usage = resource.getrusage(resource.RUSAGE_CHILDREN)
+    return usage.ru_utime + usage.ru_stime

@@ -30,6 +30,24 @@ expect_text out 'to the east: L2-03, whose frame is 50.8 m short'
 
 expect_exit 0 "$PROGRAM" hills.asc revised.json
 
+expect_exit 1 "$PROGRAM" hills.asc original.json --repair repaired.json
+expect_text out 'Climb 0 m and add 2 photographs.'
+expect_text out 'Wrote repaired.json.'
+expect_exit 0 "$PROGRAM" hills.asc repaired.json
+
+mkdir folder
+ln -s nowhere.json broken.json
+for taken in revised.json folder broken.json; do
+  expect_exit 2 "$PROGRAM" hills.asc original.json --repair $taken
+  expect_text err "$taken: exists already"
+  [ ! -s out ]
+done
+cmp revised.json "$examples"/revised.json
+[ ! -e nowhere.json ]
+
+expect_exit 3 "$PROGRAM" hills.asc original.json --repair original.json/repaired.json
+expect_text err "the repair couldn't be written"
+
 expect_exit 2 "$PROGRAM" missing.asc plan.json
 expect_text err 'no such file or folder'
 

@@ -6,18 +6,12 @@ Each has a million cells of 2 m, and 4,000 photographs from 100 m above the grou
 
 import math
 import random
-import resource
 import sys
 
 sys.dont_write_bytecode = True
-from inputs import SOUTH, WEST, run, write_plan, write_terrain
+from inputs import SOUTH, WEST, processor_seconds, run, write_plan, write_terrain
 
 SIDE = 2000
-
-
-def processor_seconds():
-    usage = resource.getrusage(resource.RUSAGE_CHILDREN)
-    return usage.ru_utime + usage.ru_stime
 
 
 def survey(ground, *options):
