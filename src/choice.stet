@@ -13,6 +13,8 @@ fn Candidate.is_before(self, other: Candidate) -> Bool {
 // Takes the place whose frame contains the most cells that are still thin, until none has any. Both
 // lists of places are in the plan's order.
 pub fn choose(thin: [Thin], places: [Place]) -> List<Place> {
+  claim every place in result { places.has(place) }
+
   var cells_in = List.filled(places.size, List<Size>())
   list_cells(edit cells_in, thin, places, positions(thin.size), positions(places.size))
 

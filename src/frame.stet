@@ -95,6 +95,16 @@ proof fn shows_between(frame: Frame, first: Point, middle: Point, last: Point, h
   }
 }
 
+// From farther above the ground, a camera shows all that it did.
+pub proof fn deeper_shows_more(near: Frame, near_ground: Int, far: Frame, far_ground: Int) {
+  require far == Frame { ..near, altitude: far.altitude }
+  require far.altitude - far_ground >= near.altitude - near_ground
+
+  claim every spot: Point {
+    if near.shows(spot, near_ground) { far.shows(spot, far_ground) }
+  }
+}
+
 // It's false only if the frame shows none of the area, at any height from `lowest` up.
 pub fn Frame.may_show(self, area: Rectangle, lowest: Height) -> Bool {
   claim every spot: Point, height: Height {

@@ -90,6 +90,8 @@ fn gap_report(
   verdict: Verdict,
   options: Options,
 ) -> Text {
+  proved require terrain.fits(survey.inside)
+
   needed = wording.counted(flight.required_photos, "photograph", "photographs")
   title = "{replace_control_chars(verdict.plan_name)} needs {needed} of each cell"
   found = gaps.find(terrain, survey)

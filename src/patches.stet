@@ -1,19 +1,28 @@
 // Thin cells are scattered, so a repair works on a list of them and not on the grid. Like the
 // blocks in coverage.stet, a box around some of them rules out the frames that are far away.
-import ./frame { Frame }
+import ./frame { Frame, deeper_shows_more }
 import ./geometry { Cell, Height, Rectangle }
 
 // A cell whose height is known.
 pub data Patch { area: Rectangle, height: Height }
 
-pub fn Patch.is_in(self, frame: Frame) -> Bool {
-  frame.contains(Cell { area: @area, height: @height })
-}
+pub fn Patch.cell(self) -> Cell { Cell { area: @area, height: @height } }
+pub fn Patch.is_in(self, frame: Frame) -> Bool { frame.contains(@cell()) }
 
 pub data Bounds { area: Rectangle, lowest: Height, highest: Height }
 
+pub spec fn Bounds.holds(self, patch: Patch) -> Bool {
+  @area.west <= patch.area.west
+    and patch.area.east <= @area.east
+    and @area.south <= patch.area.south
+    and patch.area.north <= @area.north
+    and @lowest <= patch.height <= @highest
+}
+
 pub fn Bounds.of(patches: [Patch]) -> Bounds {
   require patches.size > 0
+
+  claim every patch in patches { result.holds(patch) }
 
   first = patches[0]
   var bounds = Bounds { area: first.area, lowest: first.height, highest: first.height }
@@ -35,10 +44,22 @@ fn Bounds.with_patch(self, patch: Patch) -> Bounds {
 }
 
 // It's false only if the frame contains no patch within these bounds.
-pub fn Bounds.is_near(self, frame: Frame) -> Bool { frame.may_show(@area, @lowest) }
+pub fn Bounds.is_near(self, frame: Frame) -> Bool {
+  claim every patch: Patch {
+    if @holds(patch) and patch.is_in(frame) { result }
+  }
+
+  frame.may_show(@area, @lowest)
+}
 
 // It's true only if the frame contains every patch within these bounds.
 pub fn Bounds.is_in(self, frame: Frame) -> Bool {
+  claim every patch: Patch {
+    if @holds(patch) and result { patch.is_in(frame) }
+  } by {
+    deeper_shows_more(frame, @highest, frame, patch.height)
+  }
+
   Patch { area: @area, height: @highest }.is_in(frame)
 }
 
@@ -68,6 +89,16 @@ pub data Thin { patch: Patch, lacks: Int }
 
 // The patches that fewer than `needed` of the frames contain, in no particular order.
 pub fn find_thin(patches: [Patch], frames: [Frame], needed: Int) -> List<Thin> {
+  claim every thin in result {
+    patches.has(thin.patch)
+      and thin.lacks == needed - frames.count(frame => thin.patch.is_in(frame))
+      and thin.lacks > 0
+  }
+
+  claim every patch in patches {
+    frames.count(frame => patch.is_in(frame)) >= needed or result.any(thin => thin.patch == patch)
+  }
+
   if patches.is_empty() { return [] }
 
   // A frame that contains them all is counted just once, or a high climb would be slow to try.
@@ -76,9 +107,15 @@ pub fn find_thin(patches: [Patch], frames: [Frame], needed: Int) -> List<Thin> {
   if rest <= 0 { return [] }
 
   near = frames.filter(frame => bounds.is_near(frame) and not bounds.is_in(frame))
+  prove every patch in patches {
+    needed - frames.count(frame => patch.is_in(frame))
+      == rest - near.count(frame => patch.is_in(frame))
+  }
+
   first_half = patches.filter(patch => bounds.has_in_first_half(patch))
   if is_worth_splitting(patches.size, first_half.size) {
     second_half = patches.filter(patch => not bounds.has_in_first_half(patch))
+    prove every patch in patches { first_half.has(patch) or second_half.has(patch) }
     return find_thin(first_half, near, rest) + find_thin(second_half, near, rest)
   }
 

@@ -15,6 +15,12 @@ pub data Place { after: Size, step: Step, photo: Photo }
 
 // They're in the plan's order, and include those that are in the ground.
 pub fn find(plan: Plan) -> List<Place> {
+  // **A place is on the way from one photograph to the next on its line.**
+  claim every place in result {
+    place.after + 1 < plan.photos.size
+      and place.is_between(plan.photos[place.after], plan.photos[place.after + 1])
+  }
+
   names = Set.of(plan.photos.map(photo => photo.name))
   var places = List<Place>()
   for next in 1..plan.photos.size {
@@ -32,6 +38,22 @@ pub fn find(plan: Plan) -> List<Place> {
   }
 
   places
+}
+
+pub spec fn Place.is_between(self, from: Photo, to: Photo) -> Bool {
+  (a, here, b) = (from.frame, @photo.frame, to.frame)
+  from.line == @photo.line == to.line
+    and a.position != b.position
+    and here.camera == a.camera
+    and here.heading == a.heading
+    and is_part_way(a.position.east, here.position.east, b.position.east, @step)
+    and is_part_way(a.position.north, here.position.north, b.position.north, @step)
+    and is_part_way(a.altitude, here.altitude, b.altitude, @step)
+}
+
+// To within half a micrometer.
+spec fn is_part_way(from: Int, here: Int, to: Int, step: Step) -> Bool {
+  (4 * here - (from * (4 - step.quarters) + to * step.quarters)).abs() <= 2
 }
 
 fn frame_between(from: Frame, to: Frame, step: Step) -> Frame {

@@ -1,11 +1,15 @@
 // Works out a climb and some extra photographs that make a failing plan pass.
+part proofs/repair
+
 import ./choice
-import ./clearance { is_clear }
-import ./climbs { Climb, raised }
+import ./clearance { is_buried, is_clear }
+import ./climbs { Climb, after, covers, has_room, higher_is_no_worse, raised, views }
+import ./frame { Frame }
+import ./geometry { Cell, meter }
 import ./patches { Patch, find_thin }
 import ./places { Place }
 import ./plan { Photo, Plan }
-import ./survey { Survey }
+import ./survey { Survey, is_accepted, is_covered }
 import ./terrain { Terrain }
 
 // `plan` is the repaired one, and `added` its new photographs, in order. `climb_alone` is what it
@@ -14,31 +18,168 @@ pub data Repair { plan: Plan, climb: Climb, added: List<Photo>, climb_alone: Cli
 
 pub type Outcome = found(Repair) | not_needed | has_hole | beyond_limit
 
-// `survey` is this plan's, over this terrain.
 pub fn find(terrain: Terrain, plan: Plan, survey: Survey, limit: Climb) -> Outcome {
-  if survey.passes() { return :not_needed }
+  proved require is_accepted(terrain, plan), survey.is_of(terrain, plan)
 
-  // A repair lowers no count, so only the cells that are thin now have to be looked at.
-  thin = thin_patches(terrain, survey) else return :has_hole
-  (needed, frames) = (plan.required_photos, plan.frames())
-  most = climbs.highest(frames, limit)
+  claim (result is :not_needed) == survey.passes()
+  claim (result is :has_hole) == any row in 0..terrain.rows(), column in 0..terrain.columns {
+    cell = terrain.cell(row, column)
+    plan.boundary.includes(cell.area) and cell.height is none
+  }
+
+  // **A repaired plan is accepted, and passes.**
+  claim if result is :found(repair) {
+    is_accepted(terrain, repair.plan) and is_covered(terrain, repair.plan)
+  }
+
+  // **It asks as much as the original did, and has each of its photographs.**
+  claim if result is :found(repair) {
+    repair.plan.boundary == plan.boundary
+      and repair.plan.required_photos == plan.required_photos
+      and every photo in plan.photos {
+        repair.plan.photos.any(each => is_raised(each, photo, repair.climb))
+      }
+  }
+
+  // **No crew is sent off its route.**
+  claim if result is :found(repair) {
+    every each in repair.plan.photos {
+      plan.photos.any(photo => is_raised(each, photo, repair.climb))
+        or places.find(plan).any(place => is_raised(each, place.photo, repair.climb))
+    }
+  }
+
+  // **The climb is the least that would pass with every usable place,** and there's a repair if any
+  // within the limit would.
+  claim if result is :found(repair) {
+    is_least(repair.climb, terrain, plan, frames_of(places.find(plan)), limit)
+      and is_least(repair.climb_alone, terrain, plan, [], limit)
+  }
+
+  claim if result is :beyond_limit {
+    is_least(none, terrain, plan, frames_of(places.find(plan)), limit)
+  }
+
+  if survey.passes() { return :not_needed }
+  thin = thin_patches(terrain, plan, survey) else return :has_hole
   every_place = places.find(plan)
-  every_frame = frames + every_place.map(place => place.photo.frame)
-  climb = climbs.least(terrain, thin, every_frame, needed, most) else return :beyond_limit
+  climb = least_climb(terrain, plan, thin, frames_of(every_place), limit) else return :beyond_limit
+  chosen = choose_places(terrain, plan, thin, every_place, climb)
+  :found(Repair {
+    plan: repaired(terrain, plan, thin, chosen, climb),
+    climb,
+    added: chosen.map(place => place.photo),
+    climb_alone: least_climb(terrain, plan, thin, [], limit),
+  })
+}
+
+spec fn is_raised(photo: Photo, original: Photo, climb: Int) -> Bool {
+  photo.frame.altitude == original.frame.altitude + climb * meter
+    and original
+      == Photo { ..photo, frame: Frame { ..photo.frame, altitude: original.frame.altitude } }
+}
+
+// Whether this is the least climb within the limit at which the plan would pass, with those of the
+// extra frames that are then usable. None means that there's no such climb.
+spec fn is_least(found: Climb?, terrain: Terrain, plan: Plan, extra: [Frame], limit: Int) -> Bool {
+  (if found is some(climb) { climb <= limit and would_pass(terrain, plan, extra, climb) })
+    and every lower in 0..(found else limit + 1) { not would_pass(terrain, plan, extra, lower) }
+}
+
+spec fn would_pass(terrain: Terrain, plan: Plan, extra: [Frame], climb: Int) -> Bool {
+  has_room(plan.frames() + extra, climb)
+    and every row in 0..terrain.rows(), column in 0..terrain.columns {
+      cell = terrain.cell(row, column)
+      if plan.boundary.includes(cell.area) {
+        views(terrain, plan.frames() + extra, cell, climb) >= plan.required_photos
+      }
+    }
+}
+
+fn frames_of(some_places: [Place]) -> List<Frame> { some_places.map(place => place.photo.frame) }
+
+fn least_climb(
+  terrain: Terrain,
+  plan: Plan,
+  thin: [Patch],
+  extra: [Frame],
+  limit: Climb,
+) -> Climb? {
+  proved require is_accepted(terrain, plan), are_the_thin_cells(thin, terrain, plan)
+
+  claim is_least(result, terrain, plan, extra, limit)
+
+  prove every climb: Int {
+    if climb >= 0 and has_room(plan.frames() + extra, climb) {
+      would_pass(terrain, plan, extra, climb)
+        == covers(terrain, thin, plan.frames() + extra, plan.required_photos, climb)
+    }
+  } by {
+    thin_cells_decide(terrain, plan, thin, extra, climb)
+  }
+
+  frames = plan.frames() + extra
+  climbs.least(terrain, thin, frames, plan.required_photos, climbs.highest(frames, limit))
+}
+
+// The places that it returns have been raised.
+fn choose_places(
+  terrain: Terrain,
+  plan: Plan,
+  thin: [Patch],
+  every_place: [Place],
+  climb: Climb,
+) -> List<Place> {
+  claim every each in result {
+    not is_buried(each.photo.frame, terrain)
+      and every_place.any(place => is_raised(each.photo, place.photo, climb))
+  }
 
   usable = every_place
     .map(place => Place { ..place, photo: raised_photo(place.photo, climb) })
     .filter(place => is_clear(place.photo.frame, terrain))
-  still_thin = find_thin(thin, frames.map(frame => raised(frame, climb)), needed)
-  chosen = choice.choose(still_thin, usable)
-  repaired = Plan { ..plan, photos: merged(plan.photos, climb, chosen) }
-
-  climb_alone = climbs.least(terrain, thin, frames, needed, most)
-  :found(Repair { plan: repaired, climb, added: chosen.map(place => place.photo), climb_alone })
+  frames = plan.photos.map(photo => raised(photo.frame, climb))
+  choice.choose(find_thin(thin, frames, plan.required_photos), usable)
 }
 
-// It's none if one of the thin cells is a hole.
-fn thin_patches(terrain: Terrain, survey: Survey) -> List<Patch>? {
+fn repaired(terrain: Terrain, plan: Plan, thin: [Patch], chosen: [Place], climb: Climb) -> Plan {
+  proved require is_accepted(terrain, plan), are_the_thin_cells(thin, terrain, plan)
+  proved require has_room(plan.frames(), climb)
+  proved require every place in chosen { not is_buried(place.photo.frame, terrain) }
+
+  claim result == Plan { ..plan, photos: merged(plan.photos, climb, chosen) }
+  claim is_accepted(terrain, result) and is_covered(terrain, result)
+
+  flight = Plan { ..plan, photos: merged(plan.photos, climb, chosen) }
+
+  // That the choice covers them isn't proved, so it's checked.
+  if not find_thin(thin, flight.frames(), plan.required_photos).is_empty() {
+    panic("the places that were chosen cover every thin cell")
+  }
+
+  proof climbing_keeps(terrain, plan, climb)
+  prove every patch in thin {
+    flight.frames().count(frame => frame.contains(patch.cell())) >= plan.required_photos
+  }
+
+  prove every cell: Cell {
+    flight.frames().count(frame => frame.contains(cell))
+      >= plan.photos.count(photo => photo.frame.contains(cell))
+  }
+
+  flight
+}
+
+// A repair lowers no count, so only the cells that are thin now have to be looked at. It's none if
+// one of them is a hole.
+fn thin_patches(terrain: Terrain, plan: Plan, survey: Survey) -> List<Patch>? {
+  proved require survey.is_of(terrain, plan)
+
+  claim if result is some(thin) { are_the_thin_cells(thin, terrain, plan) }
+  claim (result is none) == any row in 0..terrain.rows(), column in 0..terrain.columns {
+    survey.is_thin(row, column) and terrain.cell(row, column).height is none
+  }
+
   var thin = List<Patch>()
   for row in 0..terrain.rows() {
     for column in 0..terrain.columns {
@@ -58,6 +199,18 @@ fn raised_photo(photo: Photo, climb: Climb) -> Photo {
 
 // Raises each photograph, and follows it with those that were chosen after it.
 fn merged(photos: [Photo], climb: Climb, chosen: [Place]) -> List<Photo> {
+  proved require has_room(photos.map(photo => photo.frame), climb)
+
+  claim every photo in photos { result.any(each => is_raised(each, photo, climb)) }
+  claim every each in result {
+    photos.any(photo => is_raised(each, photo, climb)) or chosen.any(place => each == place.photo)
+  }
+
+  claim every cell: Cell {
+    result.count(photo => photo.frame.contains(cell))
+      >= photos.count(photo => after(photo.frame, climb).contains(cell))
+  }
+
   var all = List<Photo>(), next = 0
   for at, photo in photos {
     all.push(raised_photo(photo, climb))

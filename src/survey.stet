@@ -34,12 +34,7 @@ pub fn NoVerdict.message(self) -> Text {
 }
 
 pub fn Survey.of(terrain: Terrain, plan: Plan) -> Survey {
-  claim succeeds
-    == ((every corner in plan.boundary.corners { terrain.extent().has(corner) })
-      and (every photo in plan.photos { not is_buried(photo.frame, terrain) })
-      and any row in 0..terrain.rows(), column in 0..terrain.columns {
-        plan.boundary.includes(terrain.cell(row, column).area)
-      })
+  claim succeeds == is_accepted(terrain, plan)
 
   // **No crew is sent to a camera position that's in the ground,** inside the boundary or not.
   claim if succeeds {
@@ -48,31 +43,12 @@ pub fn Survey.of(terrain: Terrain, plan: Plan) -> Survey {
     }
   }
 
-  // The table, the map and the gaps are all made from these.
-  claim if succeeds {
-    result.required_photos == plan.required_photos
-      and terrain.fits(result.counts)
-      and terrain.fits(result.inside)
-  }
-
-  claim if succeeds {
-    every row in 0..terrain.rows(), column in 0..terrain.columns {
-      cell = terrain.cell(row, column)
-      result.counts[row][column] == plan.photos.count(photo => photo.frame.contains(cell))
-        and result.inside[row][column] == plan.boundary.includes(cell.area)
-    }
-  }
+  // The table, the map and the gaps are all made from this.
+  claim if succeeds { result.is_of(terrain, plan) }
 
   // **A plan passes only if every cell inside the boundary has the required coverage,** and then
   // it does pass.
-  claim if succeeds {
-    result.passes() == every row in 0..terrain.rows(), column in 0..terrain.columns {
-      cell = terrain.cell(row, column)
-      if plan.boundary.includes(cell.area) {
-        plan.frames().count(frame => frame.contains(cell)) >= plan.required_photos
-      }
-    }
-  }
+  claim if succeeds { result.passes() == is_covered(terrain, plan) }
 
   // **A plan that passes leaves no hole in the map,** not even in the corner of a cell.
   claim if succeeds and result.passes() {
@@ -103,6 +79,11 @@ pub fn Survey.of(terrain: Terrain, plan: Plan) -> Survey {
 
   counts = count_photos(terrain, plan.frames())
   survey = Survey { required_photos: plan.required_photos, counts, inside }
+  prove every cell: Cell {
+    plan.frames().count(frame => frame.contains(cell))
+      == plan.photos.count(photo => photo.frame.contains(cell))
+  }
+
   prove survey.passes() == every row in 0..terrain.rows(), column in 0..terrain.columns {
     not survey.is_thin(row, column)
   }
@@ -135,6 +116,34 @@ pub fn Survey.of(terrain: Terrain, plan: Plan) -> Survey {
   }
 
   survey
+}
+
+pub spec fn is_accepted(terrain: Terrain, plan: Plan) -> Bool {
+  (every corner in plan.boundary.corners { terrain.extent().has(corner) })
+    and (every photo in plan.photos { not is_buried(photo.frame, terrain) })
+    and any row in 0..terrain.rows(), column in 0..terrain.columns {
+      plan.boundary.includes(terrain.cell(row, column).area)
+    }
+}
+
+pub spec fn Survey.is_of(self, terrain: Terrain, plan: Plan) -> Bool {
+  @required_photos == plan.required_photos
+    and terrain.fits(@counts)
+    and terrain.fits(@inside)
+    and every row in 0..terrain.rows(), column in 0..terrain.columns {
+      cell = terrain.cell(row, column)
+      @counts[row][column] == plan.photos.count(photo => photo.frame.contains(cell))
+        and @inside[row][column] == plan.boundary.includes(cell.area)
+    }
+}
+
+pub spec fn is_covered(terrain: Terrain, plan: Plan) -> Bool {
+  every row in 0..terrain.rows(), column in 0..terrain.columns {
+    cell = terrain.cell(row, column)
+    if plan.boundary.includes(cell.area) {
+      plan.frames().count(frame => frame.contains(cell)) >= plan.required_photos
+    }
+  }
 }
 
 // Whether the spot's height is known, and it shows in as many photographs as the plan requires.
