@@ -15,10 +15,13 @@ import ./plan { Plan }
 import ./plan_writer
 import ./repair
 import ./repair_report
-import ./survey { Survey }
+import ./survey { Survey, is_accepted, is_covered }
 import ./terrain { Terrain }
 import ./verdicts { Verdict }
 import ./wording
+
+// **No existing file is ever changed,** since `io.save_new` only takes a name that's free.
+claim never uses files except [files.read, io.save_new]
 
 // Checks that flight plans photograph every cell of a survey often enough, over real terrain.
 data Options {
@@ -66,6 +69,13 @@ fn judge(terrain: Terrain, file: cli.File, options: Options) -> Judged {
   claim succeeds == (Survey.of returned _)
   claim if succeeds {
     any Survey.of returned survey { result.verdict.passes == survey.passes() }
+  }
+
+  // **A plan that's offered as a repair is accepted, and passes over this terrain.**
+  claim if succeeds and result.repaired is some(written) {
+    plan.read(written) succeeds
+      and is_accepted(terrain, plan.read(written))
+      and is_covered(terrain, plan.read(written))
   }
 
   text = read_text(file)
@@ -144,6 +154,12 @@ fn run(options: Options) -> Exit {
 
   claim before judge(ground, file, _) {
     read_terrain returned ground and identical(file, options.plans[judge.calls.size])
+  }
+
+  // **Nothing is saved but that repair,** and only with --repair.
+  claim if options.repair is none { io.save_new never called }
+  claim before io.save_new(_, contents, _) {
+    any judge returned each { each.repaired is some(text) and contents == text.bytes }
   }
 
   check_repair_options(options) catch e {

@@ -7,6 +7,9 @@ import ./plan_fields
 
 // `given` is the text of the plan that was repaired.
 pub fn write(given: Str, repaired: Plan) -> Text {
+  // **What's written reads back as the repaired plan.** That's checked here, on every call.
+  claim plan.read(result) succeeds and plan.read(result) == repaired
+
   text = plan_text(given, repaired.photos) catch _ { panic("the plan has been read before") }
   read_back = plan.read(text) catch _ { panic("a repaired plan is accepted") }
   if read_back != repaired { panic("a repaired plan reads back as it was worked out") }
