@@ -107,6 +107,7 @@ pub fn least(
   // covered at a climb that's too low needn't be looked at again.
   var low: Climb = 0, high = limit, left = copy patches
   while low < high {
+    // `high` is enough, and nothing below `low` is.
     invariant low <= high <= limit and covers(terrain, patches, frames, needed, high)
     invariant low == 0 or not covers(terrain, patches, frames, needed, low - 1)
     invariant every patch in left { patches.has(patch) }

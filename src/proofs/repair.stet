@@ -21,9 +21,7 @@ spec fn are_the_thin_cells(thin: [Patch], terrain: Terrain, plan: Plan) -> Bool 
 proof fn climbing_keeps(terrain: Terrain, plan: Plan, climb: Int) {
   require is_accepted(terrain, plan), climb >= 0
 
-  claim every photo in plan.photos { not is_buried(after(photo.frame, climb), terrain) } by {
-    higher_is_no_worse(terrain, photo.frame, terrain.cell(0, 0), 0, climb)
-  }
+  claim every photo in plan.photos { not is_buried(after(photo.frame, climb), terrain) }
 
   claim every cell: Cell {
     plan.photos.count(photo => after(photo.frame, climb).contains(cell))
