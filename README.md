@@ -3,7 +3,8 @@
 An aerial photograph covers less where the ground rises, so a flight that has enough overlap at the
 average ground height can leave gaps on a ridge. This command projects a grid of elevations into each
 downward-facing photograph, and counts the photographs that contain each cell. It sets that verdict
-beside the older Python checker's, and maps the gaps, with the photographs on either side.
+beside the older Python checker's, and maps the gaps, with the photographs on either side. It can
+also repair a failing plan, without changing its route.
 
 ## Limits
 A plan can pass in spite of any of these.
@@ -57,13 +58,49 @@ Gap B: 7 cells, down to 1 photograph at east 431325, north 5210525, height 662 m
 
 A square of the map shows the worst of its cells. `--map-size N` sets the most squares on a side (48),
 and `--gaps N` how many gaps are listed (26). The exit code is 0 if every plan passes over the
-terrain, 1 if one fails, 2 if an input is bad, and 3 if the report couldn't be written.
+terrain, 1 if one fails, 2 if an input is bad, and 3 if the report or a repair couldn't be written.
 
 A grid of 25 million cells with 27,000 photographs took about 12 seconds and 800 MB.
 
 The older checker also runs by itself, on a plan and some ground heights:
 
     python3 legacy/flat_overlap.py examples/original.json 300 450
+
+## Repairing a plan
+    tmp/main examples/hills.asc examples/original.json --repair repaired.json
+
+The report is about the plan as given, and so is the exit code. It ends with:
+
+```text
+== Repair ==
+
+Climb 0 m and add 2 photographs.
+  L1-05b at east 431160, north 5210330, altitude 1400
+  L2-03b at east 431720, north 5211070, altitude 1400
+Climbing alone would take more than 100 m.
+Wrote repaired.json.
+```
+
+A repair raises every camera by one whole number of meters, and adds photographs on the existing lines.
+- **Places.** A photograph may be added a quarter, half or three quarters of the way from one to the next
+  on a line, unless those have the same east and north. A place climbs with the rest, and isn't usable
+  while it's at or below the ground.
+- **The climb** is the least at which the plan would pass with all of its usable places. `--max-climb N`
+  limits it, from 0 to 10000 (100).
+- **The photographs** are chosen one at a time, until the plan passes. Each is the place whose frame
+  contains the most cells that are still thin. On a tie, halfway places come first, and then the plan's
+  order. That needn't give the fewest photographs.
+- **A name** is that of the original photograph before it, with `a`, `b` or `c` for how far along it is,
+  and then `+` for as long as the name is taken.
+
+The new plan keeps everything else, including names, notes and the two overlap fields. Nothing is
+written if the plan passes, has a hole inside its boundary, or can't be repaired within the limit, and the
+report says which. If the file exists already, or there's more than one plan, the run is refused with
+exit code 2.
+
+A survey of 360,000 cells and 12,000 photographs, with 12,000 thin cells, took about a second. One of 25
+million cells, with 19 million thin, took 34 seconds and 3.8 GB. Time and memory also grow with
+`required_photos`: the smaller survey took 7 seconds and 1 GB when that was 10,000.
 
 ## Inputs
 Both files are in meters, in one projected coordinate system, with heights from one datum.
@@ -120,8 +157,21 @@ a spot is a position in whole micrometers.
   a camera is at or below a cell of known height that it's over or touches.
 - The older checker's answer doesn't change a verdict, or whether there is one.
 - A run's outcome is "all pass" only if every plan was judged and passed, "some fail" only if a plan
-  failed, and "bad input" only if the terrain or a plan was refused. Turning those into the exit codes
-  0, 1 and 2 is only tested.
+  failed, and "bad input" only if the terrain, a plan or the use of `--repair` was refused. Turning those
+  into the exit codes 0, 1 and 2 is only tested.
+
+**Repairs**
+- The only call that writes a file is one that takes a free name, and it's made only with `--repair`.
+- What it writes is a plan that's accepted, and passes over the same terrain. This rests on two checks
+  that are made on every repair: that the chosen photographs cover the cells that were thin, and that the
+  text reads back as the plan that was worked out. That neither check ever fails is only tested.
+- A repaired plan has the same boundary and required count, and every original photograph, changed only
+  by the climb. Any other photograph in it is at a place that was found, raised by the climb.
+- A place that's found is a quarter, half or three quarters of the way between neighbors on one line,
+  to half a micrometer, with their camera and heading. That every such place is found is only tested.
+- The climb is the least that passes with all the usable places that were found, and "climbing alone" the
+  least that passes with none. A failing plan gets no repair only if it has a hole inside its boundary, or
+  if no climb within the limit would pass and leave every altitude within 1,000 km.
 
 **Holes**
 - Every height that's kept from a grid is a number as it's written there, to a micrometer, and is
@@ -148,6 +198,12 @@ The proofs are about calls that finish. They don't rule out a crash, or running 
 - Which cells make up each gap, and which is the worst. Which photographs are nearest on opposite
   sides of it, and how far short they fall. Each has a slow model too.
 - The map's digits and letters, and the wording of the report.
+- Which places a repair chooses, their names, and the order of the new plan's photographs. A slow model
+  checks the choice and the order on generated surveys.
+- That the new plan keeps its notes, its overlap fields and the names of its other parts, and how it's
+  laid out.
+- When `--repair` is refused, what happens if its file can't be written or two runs share one, and
+  how long a large repair takes.
 - The older checker, which runs in a sandbox.
 - That steep ground, or a long list of gaps, takes only a few times as long as a plain.
 
