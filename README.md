@@ -172,6 +172,7 @@ a spot is a position in whole micrometers.
 - The climb is the least that passes with all the usable places that were found, and "climbing alone" the
   least that passes with none. A failing plan gets no repair only if it has a hole inside its boundary, or
   if no climb within the limit would pass and leave every altitude within 1,000 km.
+  Printing these is only tested.
 
 **Holes**
 - Every height that's kept from a grid is a number as it's written there, to a micrometer, and is

@@ -78,6 +78,17 @@ fn judge(terrain: Terrain, file: cli.File, options: Options) -> Judged {
       and is_covered(terrain, plan.read(written))
   }
 
+  // It's the one that `repair.find` gave for this plan and limit, so that function's claims apply.
+  claim before repair.find(ground, flight, _, limit) {
+    ground == terrain and plan.read returned flight and limit == options.max_climb
+  }
+
+  claim if succeeds and result.repaired is some(written) {
+    any repair.find returned outcome {
+      outcome is :found(found) and plan.read(written) == found.plan
+    }
+  }
+
   text = read_text(file)
   flight = plan.read(text) catch e { fail BadInput { message: "{file}: {e.message}" } }
   survey = Survey.of(terrain, flight) catch e { fail BadInput { message: "{file}: {e.message()}" } }
