@@ -1,7 +1,10 @@
 # Notes
 
 ## Open questions about the spec
-None.
+- What should `--whole-meters` do when the nearest meters would leave a cell thin, or put a camera in
+  the ground? Its ticket asks for the nearest, but rule 9 forbids writing that plan. For now rule 9
+  wins: a photograph goes to other whole meters, or as a last resort isn't rounded (see the last two
+  rules below). The owner might prefer no repair to one with decimals.
 
 ## Rules that must always hold
 1. A cell's count is the number of listed photographs whose frames contain it.
@@ -16,6 +19,9 @@ None.
 10. A repair keeps the boundary, camera and required count, and every original photograph, moved only
     by the climb.
 11. No existing file is ever changed.
+12. With `--whole-meters`, an added photograph is never more than a meter from its place in east, north
+    or altitude.
+13. Without `--whole-meters`, no report or written plan is affected by that option's rules.
 
 ## Other rules
 - A frame contains a cell only when the whole cell is in it, taken as a level square at the cell's
@@ -69,3 +75,9 @@ None.
   repair. So does a file that appears there while the repair is being worked out.
 - OUT is written whole or not at all, before the report is printed. Its folder isn't created.
 - `--max-climb` without `--repair` has its range checked, and changes nothing.
+- With `--whole-meters`, every added photograph goes to the nearest meters if that plan is accepted and
+  passes. Otherwise they're moved one at a time, in the plan's order. Each goes to the closest position
+  in whole meters, within rule 12, that's above the ground and loses no cell that would then be thin.
+  A cell that a photograph only gains by moving isn't counted. Ties go east, then north, then up.
+- A photograph with no such position stays at its place. The report gives it to a micrometer, as OUT
+  does, and a line after the list says how many are left unrounded.
