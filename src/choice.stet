@@ -15,9 +15,7 @@ fn Candidate.is_before(self, other: Candidate) -> Bool {
 pub fn choose(thin: [Thin], places: [Place]) -> List<Place> {
   claim every place in result { places.has(place) }
 
-  var cells_in = List.filled(places.size, List<Size>())
-  list_cells(edit cells_in, thin, places, positions(thin.size), positions(places.size))
-
+  var cells_in = cells_in_each(thin, places)
   var lacks = thin.map(cell => cell.lacks), chosen = List<Size>(), queue = Heap<Candidate>()
   for place, cells in cells_in {
     candidate = Candidate { place, gain: cells.size, is_halfway: places[place].step is :half }
@@ -37,6 +35,13 @@ pub fn choose(thin: [Thin], places: [Place]) -> List<Place> {
   }
 
   chosen.sorted().map(place => places[place])
+}
+
+// For each place, the positions in `thin` of the cells that its frame contains.
+pub fn cells_in_each(thin: [Thin], places: [Place]) -> List<List<Size>> {
+  var cells_in = List.filled(places.size, List<Size>())
+  list_cells(edit cells_in, thin, places, positions(thin.size), positions(places.size))
+  cells_in
 }
 
 fn positions(size: Size) -> List<Size> { List.filled_by(size, i => Size(i)) }

@@ -1,0 +1,99 @@
+// Moves a repair's added photographs to whole meters. A repair has little to spare, so the nearest
+// meters can take a cell out of a frame, or a camera into the ground.
+import ./choice { cells_in_each }
+import ./clearance { is_clear }
+import ./frame { Frame }
+import ./geometry { Point, max_coordinate, max_height, meter }
+import ./patches { Patch, Thin, find_thin }
+import ./places { Place }
+import ./plan { Photo }
+import ./terrain { Terrain }
+
+// Between them, `originals` and `chosen` contain each patch `needed` times, and they still do
+// afterward.
+pub fn to_whole_meters(
+  terrain: Terrain,
+  patches: [Patch],
+  originals: [Frame],
+  needed: Int,
+  chosen: [Place],
+) -> List<Place> {
+  rounded = chosen.map(place => nearest(place.photo.frame))
+  if rounded.all(frame => is_clear(frame, terrain))
+      and find_thin(patches, originals + rounded, needed).is_empty() {
+    return chosen.map(place => moved(place, nearest(place.photo.frame)))
+  }
+
+  round_in_turn(terrain, find_thin(patches, originals, needed), chosen)
+}
+
+// A place stays where it is if no position in whole meters will do.
+fn round_in_turn(terrain: Terrain, thin: [Thin], chosen: [Place]) -> List<Place> {
+  cells_in = cells_in_each(thin, chosen)
+
+  // How many photographs each cell can afford to lose.
+  var spare = thin.map(cell => -cell.lacks)
+  for cells in cells_in {
+    for cell in cells { spare[cell] += 1 }
+  }
+
+  var rounded = List<Place>()
+  for at, place in chosen {
+    to_keep = cells_in[at].filter(cell => spare[cell] == 0)
+    frame = whole_frames_near(place.photo.frame).first_where(each => {
+      is_clear(each, terrain) and to_keep.all(cell => thin[cell].patch.is_in(each))
+    }) else place.photo.frame
+
+    for cell in cells_in[at] {
+      if not thin[cell].patch.is_in(frame) { spare[cell] -= 1 }
+    }
+
+    rounded.push(moved(place, frame))
+  }
+
+  rounded
+}
+
+fn moved(place: Place, frame: Frame) -> Place {
+  Place { ..place, photo: Photo { ..place.photo, frame } }
+}
+
+fn nearest(frame: Frame) -> Frame {
+  position = Point {
+    east: nearest_meter(frame.position.east),
+    north: nearest_meter(frame.position.north),
+  }
+
+  Frame { ..frame, position, altitude: nearest_meter(frame.altitude) }
+}
+
+// A half goes up.
+fn nearest_meter(length: Int) -> Int { (length + meter / 2).floor_div(meter) * meter }
+
+// The closest come first. On a tie, it's the farthest east, then north, then up.
+fn whole_frames_near(frame: Frame) -> List<Frame> {
+  var near = List<Frame>()
+  for east in whole_meters_near(frame.position.east, max_coordinate) {
+    for north in whole_meters_near(frame.position.north, max_coordinate) {
+      for altitude in whole_meters_near(frame.altitude, max_height) {
+        near.push(Frame { ..frame, position: Point { east, north }, altitude })
+      }
+    }
+  }
+
+  near.sorted_by(each => squared_distance(each, frame))
+}
+
+// Those that are within a meter of `length`, and within `limit` of 0. The greatest is first.
+fn whole_meters_near(length: Int, limit: Int) -> List<Int> {
+  middle = nearest_meter(length)
+  [middle + meter, middle, middle - meter].filter(
+    each => (each - length).abs() <= meter and each.abs() <= limit
+  )
+}
+
+fn squared_distance(a: Frame, b: Frame) -> Int {
+  (a.position.east - b.position.east).pow(2)
+    + (a.position.north - b.position.north).pow(2)
+    + (a.altitude - b.altitude).pow(2)
+}
