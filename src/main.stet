@@ -79,7 +79,7 @@ fn judge(terrain: Terrain, file: cli.File, options: Options) -> Judged {
   }
 
   // It's the one that `repair.find` gave for this plan and limit, so that function's claims apply.
-  claim before repair.find(ground, flight, _, limit) {
+  claim before repair.find(ground, flight, _, limit, _) {
     ground == terrain and plan.read returned flight and limit == options.max_climb
   }
 
@@ -96,7 +96,7 @@ fn judge(terrain: Terrain, file: cli.File, options: Options) -> Judged {
   details = if verdict.passes { "" } else { gap_report(terrain, flight, survey, verdict, options) }
   if options.repair is none { return Judged { verdict, details } }
 
-  outcome = repair.find(terrain, flight, survey, options.max_climb)
+  outcome = repair.find(terrain, flight, survey, options.max_climb, in_whole_meters: false)
   Judged {
     verdict,
     details: details + repair_report.describe(outcome, options.max_climb),

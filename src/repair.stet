@@ -9,6 +9,7 @@ import ./geometry { Cell, meter }
 import ./patches { Patch, find_thin }
 import ./places { Place }
 import ./plan { Photo, Plan }
+import ./rounding { is_within_a_meter, to_whole_meters }
 import ./survey { Survey, is_accepted, is_covered }
 import ./terrain { Terrain }
 
@@ -18,7 +19,13 @@ pub data Repair { plan: Plan, climb: Climb, added: List<Photo>, climb_alone: Cli
 
 pub type Outcome = found(Repair) | not_needed | has_hole | beyond_limit
 
-pub fn find(terrain: Terrain, plan: Plan, survey: Survey, limit: Climb) -> Outcome {
+pub fn find(
+  terrain: Terrain,
+  plan: Plan,
+  survey: Survey,
+  limit: Climb,
+  in_whole_meters: Bool,
+) -> Outcome {
   proved require is_accepted(terrain, plan), survey.is_of(terrain, plan)
 
   claim (result is :not_needed) == survey.passes()
@@ -41,11 +48,17 @@ pub fn find(terrain: Terrain, plan: Plan, survey: Survey, limit: Climb) -> Outco
       }
   }
 
-  // **No crew is sent off its route.**
+  // **No crew is sent off its route,** except by up to a meter if they ask for whole meters.
   claim if result is :found(repair) {
     every each in repair.plan.photos {
       plan.photos.any(photo => is_raised(each, photo, repair.climb))
-        or places.find(plan).any(place => is_raised(each, place.photo, repair.climb))
+        or places.find(plan).any(place => {
+          if in_whole_meters {
+            is_within_a_meter(each, place.photo, repair.climb)
+          } else {
+            is_raised(each, place.photo, repair.climb)
+          }
+        })
     }
   }
 
@@ -64,7 +77,12 @@ pub fn find(terrain: Terrain, plan: Plan, survey: Survey, limit: Climb) -> Outco
   thin = thin_patches(terrain, plan, survey) else return :has_hole
   every_place = places.find(plan)
   climb = least_climb(terrain, plan, thin, frames_of(every_place), limit) else return :beyond_limit
-  chosen = choose_places(terrain, plan, thin, every_place, climb)
+  var chosen = choose_places(terrain, plan, thin, every_place, climb)
+  if in_whole_meters {
+    originals = plan.photos.map(photo => raised(photo.frame, climb))
+    chosen = to_whole_meters(terrain, thin, originals, plan.required_photos, chosen)
+  }
+
   :found(Repair {
     plan: repaired(terrain, plan, thin, chosen, climb),
     climb,

@@ -3,8 +3,8 @@ import ./frame { Frame }
 import ./geometry { Point, meter }
 import ./samples { frame_at, plan_of, terrain_of }
 
-fn outcome(terrain: Terrain, plan: Plan, limit: Climb) -> Outcome {
-  find(terrain, plan, Survey.of(terrain, plan), limit)
+fn outcome(terrain: Terrain, plan: Plan, limit: Climb, in_whole_meters: Bool = false) -> Outcome {
+  find(terrain, plan, Survey.of(terrain, plan), limit, in_whole_meters)
 }
 
 // Flies east along a strip of 9 cells, and needs one photograph of each.
@@ -162,4 +162,80 @@ test "the drawn surveys include every outcome, and repairs that both climb and a
   expect outcomes.count(
     each => each is :found(repair) and repair.climb > 0 and repair.added.size > 1
   ) >= 20
+}
+
+fn numbers(frame: Frame) -> List<Int> {
+  [frame.position.east, frame.position.north, frame.altitude]
+}
+
+// The positions in whole meters that are within a meter, with the best first.
+fn model_positions(place: Frame) -> List<Frame> {
+  exact = numbers(place)
+  List
+    .filled_by(125, n => List.filled_by(3, i => (exact[i] / meter + n / 5.pow(i) % 5 - 2) * meter))
+    .filter(whole => every i in 0..3 { (whole[i] - exact[i]).abs() <= meter })
+    .sorted_by(whole => ([0, 1, 2].sum(i => (whole[i] - exact[i]).pow(2)), whole.map(n => -n)))
+    .map(whole => {
+      Frame { ..place, position: Point { east: whole[0], north: whole[1] }, altitude: whole[2] }
+    })
+}
+
+// A photograph counts only if it contains the cell in both plans.
+fn keeps_enough(terrain: Terrain, exact: Plan, moved: Plan) -> Bool {
+  every row in 0..terrain.rows(), column in 0..terrain.columns {
+    cell = terrain.cell(row, column)
+    List
+        .filled_by(exact.photos.size, i => {
+          Int(exact.photos[i].frame.contains(cell) and moved.photos[i].frame.contains(cell))
+        })
+        .sum()
+      >= exact.required_photos
+  }
+}
+
+fn model_nearest(exact: Repair) -> Plan {
+  var flight = copy exact.plan
+  for edit photo in flight.photos {
+    if exact.added.has(photo) { photo.frame = model_positions(photo.frame)[0] }
+  }
+
+  flight
+}
+
+fn model_rounded(terrain: Terrain, exact: Repair) -> Plan {
+  nearest_passes = Survey.of(terrain, model_nearest(exact)).passes() catch _ { false }
+  if nearest_passes { return model_nearest(exact) }
+
+  var flight = copy exact.plan
+  for i, photo in exact.plan.photos {
+    if not exact.added.has(photo) { continue }
+    for frame in model_positions(photo.frame) + [photo.frame] {
+      flight.photos[i].frame = frame
+      if is_clear(frame, terrain) and keeps_enough(terrain, exact.plan, flight) { break }
+    }
+  }
+
+  flight
+}
+
+test "agrees with the slow model in whole meters, and still passes" (seed: u64) {
+  (terrain, plan) = rough_survey(seed)
+  var expected = outcome(terrain, plan, 60)
+  if expected is :found(exact) {
+    flight = model_rounded(terrain, exact)
+    expect Survey.of(terrain, flight).passes()
+    added = flight.photos.filter(photo => exact.added.any(each => each.name == photo.name))
+    expected = :found(Repair { ..exact, plan: flight, added })
+  }
+
+  expect outcome(terrain, plan, 60, in_whole_meters: true) == expected
+}
+
+test "the drawn surveys include repairs that the nearest meters would spoil" {
+  spoiled = List.filled_by(200, seed => rough_survey(u64(seed))).count(((terrain, plan)) => {
+    outcome(terrain, plan, 60) is :found(exact)
+      and model_rounded(terrain, exact) != model_nearest(exact)
+  })
+
+  expect 10 <= spoiled <= 50
 }

@@ -27,6 +27,17 @@ pub fn to_whole_meters(
   round_in_turn(terrain, find_thin(patches, originals, needed), chosen)
 }
 
+// Whether they differ only in east, north and altitude, and by at most a meter in each, once
+// `place` has climbed.
+pub spec fn is_within_a_meter(photo: Photo, place: Photo, climb: Int) -> Bool {
+  (here, there) = (photo.frame, place.frame)
+  (photo.name, photo.line) == (place.name, place.line)
+    and (here.camera, here.heading) == (there.camera, there.heading)
+    and (here.position.east - there.position.east).abs() <= meter
+    and (here.position.north - there.position.north).abs() <= meter
+    and (here.altitude - (there.altitude + climb * meter)).abs() <= meter
+}
+
 // A place stays where it is if no position in whole meters will do.
 fn round_in_turn(terrain: Terrain, thin: [Thin], chosen: [Place]) -> List<Place> {
   cells_in = cells_in_each(thin, chosen)
