@@ -31,6 +31,7 @@ data Options {
   map_size: MapSize = 48,  // draw at most this many squares along each side of a map
   repair: cli.File?,       // work out a repair, and write it to this new file
   max_climb: Climb = 100,  // let a repair climb at most this many meters
+  whole_meters: Bool,      // round added photographs to whole meters that keep the plan passing
 }
 
 type PlanFiles = List<cli.File> where it.size > 0
@@ -78,9 +79,12 @@ fn judge(terrain: Terrain, file: cli.File, options: Options) -> Judged {
       and is_covered(terrain, plan.read(written))
   }
 
-  // It's the one that `repair.find` gave for this plan and limit, so that function's claims apply.
-  claim before repair.find(ground, flight, _, limit, _) {
-    ground == terrain and plan.read returned flight and limit == options.max_climb
+  // It's the one that `repair.find` gave for this plan and options, so its claims apply.
+  claim before repair.find(ground, flight, _, limit, in_whole_meters) {
+    ground == terrain
+      and plan.read returned flight
+      and limit == options.max_climb
+      and in_whole_meters == options.whole_meters
   }
 
   claim if succeeds and result.repaired is some(written) {
@@ -96,10 +100,10 @@ fn judge(terrain: Terrain, file: cli.File, options: Options) -> Judged {
   details = if verdict.passes { "" } else { gap_report(terrain, flight, survey, verdict, options) }
   if options.repair is none { return Judged { verdict, details } }
 
-  outcome = repair.find(terrain, flight, survey, options.max_climb, in_whole_meters: false)
+  outcome = repair.find(terrain, flight, survey, options.max_climb, options.whole_meters)
   Judged {
     verdict,
-    details: details + repair_report.describe(outcome, options.max_climb),
+    details: details + repair_report.describe(outcome, options.max_climb, options.whole_meters),
     repaired: if outcome is :found(found) { plan_writer.write(text, found.plan) } else { none },
   }
 }

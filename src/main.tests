@@ -626,3 +626,106 @@ test "a hole inside the boundary can't be repaired" with scenarios {
     expect read_file("out.json") is none
   })
 }
+
+const whole_command = "{repair_command} --whole-meters"
+
+const wavering = `
+  {"camera": {"focal_length_mm": 40, "sensor_along_mm": 20, "sensor_across_mm": 40},
+   "boundary": [[0, 0], [90, 0], [90, 10], [0, 10]],
+   "required_photos": 1,
+   "lines": [
+     {"heading": 90, "photos": [
+       {"name": "A1", "east": 15.3, "north": 5.2, "altitude": 100.4},
+       {"name": "A2", "east": 55.4, "north": 4.1, "altitude": 101.1},
+       {"name": "A3", "east": 75.4, "north": 5, "altitude": 100}]}]}
+  `
+
+const wavering_report = """
+  Plan    Avg ground  Forward  Side  Old checker  Terrain  Thin cells
+  p.json         7 m    14.7%     -  rejected     FAIL     1 of 9
+
+  == p.json needs 1 photograph of each cell ==
+
+  . .a. 0A. .a. . .
+
+  North is up. Squares are 10 m, and the top left corner is east 0, north 10.
+  . covered   0-9 too few photographs (+ is 10 or more)   ? no height
+  A a gap's worst cell   a the cameras on either side of it
+
+  Gap A: 1 cell, down to 0 photographs at east 35, north 5, height 30 m
+    to the west: A1, whose frame is 7.1 m short
+    to the east: A2, whose frame is 7.7 m short
+
+  == Repair ==
+
+  Climb 0 m and add 1 photograph.
+    A1b at east 35, north 5, altitude 101
+  Climbing alone would take 29 m.
+  Wrote out.json.
+
+  """
+
+test "--whole-meters rounds the added photograph, and changes nothing else" with scenarios {
+  stdout = wavering_report
+    .replace("35, north 5, altitude 101", "35.35, north 4.65, altitude 100.75")
+    .replace("out.json", "exact.json")
+  with_survey(bump, wavering, () => {
+    expect run_command(whole_command) == CommandResult { exit_code: 1, stdout: wavering_report }
+    expect run_command("t.asc p.json --repair exact.json") == CommandResult { exit_code: 1, stdout }
+
+    exact = read_file("exact.json") else panic("it was written")
+    expect read_file("out.json") == exact.replace(
+      `35.35, "north": 4.65, "altitude": 100.75`,
+      `35, "north": 5, "altitude": 101`,
+    )
+    expect read_file("out.json") != exact
+    expect run_command("t.asc out.json").exit_code == 0
+  })
+}
+
+test "--whole-meters by itself changes nothing" with scenarios {
+  stdout = """
+    Plan    Avg ground  Forward  Side  Old checker  Terrain  Thin cells
+    p.json         3 m    17.6%     -  rejected     FAIL     1 of 9
+
+    == p.json needs 1 photograph of each cell ==
+
+    . .a. 0A. .a. . .
+
+    North is up. Squares are 10 m, and the top left corner is east 0, north 10.
+    . covered   0-9 too few photographs (+ is 10 or more)   ? no height
+    A a gap's worst cell   a the cameras on either side of it
+
+    Gap A: 1 cell, down to 0 photographs at east 35, north 5, height 30.25 m
+      to the west: A1, whose frame is 7.2 m short
+      to the east: A2, whose frame is 7.7 m short
+
+    """
+  with_survey(["0 0 0 30.25 0 0 0 0 0"], wavering, () => {
+    expect run_command("t.asc p.json --whole-meters") == CommandResult { exit_code: 1, stdout }
+  })
+}
+
+test "a repair still passes where the nearest meters would leave a gap" with scenarios {
+  // The peak needs an altitude of 100.3, and its place is at 100.4.
+  with_survey(["0 0 0 80.3 0 0 0 0 0"], over_bump.replace("100", "100.4"), () => {
+    expect run_command(whole_command).stdout.ends_with(
+      "Climb 0 m and add 1 photograph.\n  A1b at east 35, north 5, altitude 101\n"
+        + "Climbing alone would take 80 m.\nWrote out.json.\n"
+    )
+    expect run_command("t.asc out.json").exit_code == 0
+  })
+}
+
+test "a photograph is left unrounded if no whole meters would pass" with scenarios {
+  // A1b would touch the cliff at north 10, and would have to be 42 m up at north 9.
+  plan_json = two_photos("[[0, 20], [10, 20], [10, 30], [0, 30]]", (-35, 9), (45, 9), 40)
+    .replace(`"north": 9`, `"north": 9.9004`)
+  with_survey(["-0.5", "200", "0"], plan_json, () => {
+    expect run_command(whole_command).stdout.contains(
+      "  A1b at east 5, north 9.9004, altitude 40\n"
+        + "1 photograph is left unrounded, so that the plan passes.\n"
+    )
+    expect run_command("t.asc out.json").exit_code == 0
+  })
+}

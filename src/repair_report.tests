@@ -2,9 +2,14 @@ import ./frame { Frame }
 import ./geometry { Point }
 import ./samples { frame_at, plan_of, square }
 
-fn described(climb: Climb, added: [Photo], climb_alone: Climb?) -> Text {
+fn described(
+  climb: Climb,
+  added: [Photo],
+  climb_alone: Climb?,
+  in_whole_meters: Bool = false,
+) -> Text {
   plan = plan_of(square(0, 0, 10), 1, [])
-  describe(:found(Repair { plan, climb, added: copy added, climb_alone }), 10_000)
+  describe(:found(Repair { plan, climb, added: copy added, climb_alone }), 10_000, in_whole_meters)
 }
 
 test "counts have commas, and lengths don't" {
@@ -25,4 +30,23 @@ test "a name can't add lines to the report" {
   photo = Photo { name: "A1\nWrote x\u{1b}b", line: 0, frame: frame_at(0, 0, 100) }
   text = described(0, [photo], 3)
   expect text.lines().size == 6 and not text.contains("\u{1b}")
+}
+
+test "in whole meters, those that are unrounded are given in full, and counted" {
+  whole = frame_at(0, -2, 100)
+  frames = [
+    Frame { ..whole, position: Point { east: 1_234_567, north: 0 } },
+    whole,
+    Frame { ..whole, position: Point { east: 0, north: -1 } },
+    Frame { ..whole, altitude: 100_000_400 },
+  ]
+  added = frames.map(frame => Photo { name: "A1b", line: 0, frame })
+  expect described(0, added, 3, in_whole_meters: true).lines()[4..] == [
+    "  A1b at east 1.234567, north 0, altitude 100",
+    "  A1b at east 0, north -2, altitude 100",
+    "  A1b at east 0, north -0.000001, altitude 100",
+    "  A1b at east 0, north -2, altitude 100.0004",
+    "3 photographs are left unrounded, so that the plan passes.",
+    "Climbing alone would take 3 m.",
+  ]
 }

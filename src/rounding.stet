@@ -38,6 +38,12 @@ pub spec fn is_within_a_meter(photo: Photo, place: Photo, climb: Int) -> Bool {
     and (here.altitude - (there.altitude + climb * meter)).abs() <= meter
 }
 
+pub fn is_whole(frame: Frame) -> Bool {
+  frame.position.east % meter == 0
+    and frame.position.north % meter == 0
+    and frame.altitude % meter == 0
+}
+
 // A place stays where it is if no position in whole meters will do.
 fn round_in_turn(terrain: Terrain, thin: [Thin], chosen: [Place]) -> List<Place> {
   cells_in = cells_in_each(thin, chosen)
