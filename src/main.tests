@@ -729,3 +729,144 @@ test "a photograph is left unrounded if no whole meters would pass" with scenari
     expect run_command("t.asc out.json").exit_code == 0
   })
 }
+
+test "a rounded plan is judged from its rounded positions" with scenarios {
+  stdout = """
+    Plan      Avg ground  Forward  Side  Old checker  Terrain  Thin cells
+    out.json        14 m    52.8%     -  rejected     FAIL     1 of 9
+
+    == out.json needs 1 photograph of each cell ==
+
+    . .a0A.a. . . . .
+
+    North is up. Squares are 10 m, and the top left corner is east 0, north 10.
+    . covered   0-9 too few photographs (+ is 10 or more)   ? no height
+    A a gap's worst cell   a the cameras on either side of it
+
+    Gap A: 1 cell, down to 0 photographs at east 25, north 5, height 70 m
+      to the west: A1, whose frame is 7.1 m short
+      to the east: A1b, whose frame is 7.3 m short
+
+    """
+  with_survey(bump, wavering, () => {
+    expect run_command(whole_command).exit_code == 1
+    write_file("higher.asc", grid_of(["0 0 70 30 30 0 0 0 0"]))
+    expect run_command("higher.asc out.json") == CommandResult { exit_code: 1, stdout }
+  })
+}
+
+test "-2.5 rounds to -2, and -0.25 to 0" with scenarios {
+  plan_json = `
+    {"camera": {"focal_length_mm": 40, "sensor_along_mm": 20, "sensor_across_mm": 40},
+     "boundary": [[-40, -10], [40, -10], [40, 0], [-40, 0]],
+     "required_photos": 1,
+     "lines": [
+       {"heading": 90, "photos": [
+         {"name": "A1", "east": -25, "north": -1, "altitude": 100},
+         {"name": "A2", "east": 20, "north": 0.5, "altitude": 101}]}]}
+    `
+  stdout = """
+    Plan    Avg ground  Forward  Side  Old checker  Terrain  Thin cells
+    p.json         4 m     6.9%     -  rejected     FAIL     1 of 8
+
+    == p.json needs 1 photograph of each cell ==
+
+    . .a. 0A. . . .
+
+    North is up. Squares are 10 m, and the top left corner is east -40, north 0.
+    . covered   0-9 too few photographs (+ is 10 or more)   ? no height
+    A a gap's worst cell   a the cameras on either side of it
+
+    Gap A: 1 cell, down to 0 photographs at east -5, north -5, height 30 m
+      to the west: A1, whose frame is 7.5 m short
+      to the east: A2, whose frame is 12.3 m short
+
+    == Repair ==
+
+    Climb 0 m and add 1 photograph.
+      A1b at east -2, north 0, altitude 101
+    Climbing alone would take 30 m.
+    Wrote out.json.
+
+    """
+  with_survey(["0 0 0 30 0 0 0 0"], plan_json, () => {
+    move_grid(-40, -10)
+    expect run_command(whole_command) == CommandResult { exit_code: 1, stdout }
+    written = read_file("out.json") else panic("it was written")
+    expect written.contains(`{"name": "A1b", "east": -2, "north": 0, "altitude": 101}`)
+  })
+}
+
+fn move_grid(west: Int, south: Int) {
+  grid = read_file("t.asc") else panic("the scene has a grid")
+  write_file(
+    "t.asc",
+    grid.replace("xllcorner 0\nyllcorner 0", "xllcorner {west}\nyllcorner {south}"),
+  )
+}
+
+test "whole meters change neither the climb nor its limit" with scenarios {
+  plan_json = `
+    {"camera": {"focal_length_mm": 40, "sensor_along_mm": 20, "sensor_across_mm": 40},
+     "boundary": [[430000, 5210000], [430060, 5210000], [430060, 5210070], [430000, 5210070]],
+     "required_photos": 2,
+     "lines": [
+       {"heading": 90, "photos": [
+         {"name": "A1", "east": 429994.56, "north": 5210005.42, "altitude": 100.25},
+         {"name": "A2", "east": 430015.32, "north": 5210004.71, "altitude": 100.25},
+         {"name": "A3", "east": 430039.99, "north": 5210004.94, "altitude": 102.25},
+         {"name": "A4", "east": 430065.18, "north": 5210005.35, "altitude": 100.25}]},
+       {"heading": 270, "photos": [
+         {"name": "B1", "east": 430064.51, "north": 5210066.43, "altitude": 100.75},
+         {"name": "B2", "east": 430040.4, "north": 5210066.92, "altitude": 100.75},
+         {"name": "B3", "east": 430015.31, "north": 5210066.4, "altitude": 100.75},
+         {"name": "B4", "east": 429994.93, "north": 5210067.27, "altitude": 100.75}]}]}
+    `
+  report = """
+    Plan    Avg ground  Forward   Side  Old checker  Terrain  Thin cells
+    p.json         3 m    48.6%  36.9%  rejected     FAIL     6 of 42
+
+    == p.json needs 2 photographs of each cell ==
+
+    . .c. . . .
+    . . . . . .
+    . . . . . .
+    . . 0C. . .
+    . . . . . .
+    . 1B. . 1 .
+    . 1a. 1A1 .
+
+    North is up. Squares are 10 m, and the top left corner is east 430000, north 5210070.
+    . covered   0-9 too few photographs (+ is 10 or more)   ? no height
+    A a gap's worst cell   a the cameras on either side of it
+
+    Gap A: 3 cells, down to 1 photograph at east 430035, north 5210005, height 40 m
+      to the west: A2, whose frame is 9.7 m short
+      to the east: A4, whose frame is 20.2 m short
+    Gap B: 2 cells, down to 1 photograph at east 430015, north 5210015, height 0 m
+      to the west: A1, whose frame is 0.4 m short
+      to the east: A3, whose frame is 4.5 m short
+    Gap C: 1 cell, down to 0 photographs at east 430025, north 5210035, height 47.5 m
+      to the south: A2, whose frame is 9.1 m short
+      to the north: B3, whose frame is 9.9 m short
+
+    == Repair ==
+
+
+    """
+  steps = """
+    Climb 17 m and add 2 photographs.
+      A2b at east 430028, north 5210005, altitude 118
+      A2c at east 430034, north 5210005, altitude 119
+    Climbing alone would take 41 m.
+    Wrote out.json.
+
+    """
+  with_survey(peaks, plan_json, () => {
+    move_grid(430_000, 5_210_000)
+    expect run_command("{whole_command} --max-climb 3")
+      == CommandResult { exit_code: 1, stdout: "{report}No repair within a climb of 3 m.\n" }
+    expect run_command(whole_command) == CommandResult { exit_code: 1, stdout: report + steps }
+    expect run_command("t.asc out.json").exit_code == 0
+  })
+}
