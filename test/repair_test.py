@@ -1,8 +1,8 @@
 #!/usr/bin/env python3
 """Repairs surveys of 360,000 cells and 12,000 photographs, of which 12,000 cells or more are thin.
 
-Python's own JSON reader checks what's kept, and the program checks that the new plan passes. The
-argument is the number of cells on a side.
+Python's own JSON reader checks what's kept, with and without --whole-meters, and the program checks
+that the new plan passes. The argument is the number of cells on a side.
 """
 
 import json
@@ -36,8 +36,43 @@ def expect_kept(climb, added):
     assert repaired == expected
 
 
-def repair(name, peak, required, north_of=0):
-    """Flies about 30 m over a plain, between lone peaks. Returns the climb and the number added."""
+def expect_rounded(exact_report, added, unrounded, exact_seconds):
+    """Writes whole.json, and compares it with out.json. Returns how many were rounded the other way."""
+    started = processor_seconds()
+    result = run("--repair", "whole.json", "--max-climb", "10000", "--whole-meters")
+    seconds = processor_seconds() - started
+
+    expected, rounded = load("out.json"), load("whole.json")
+    listed, not_nearest, with_decimals = [], 0, 0
+    for exact_line, line in zip(expected["lines"], rounded["lines"]):
+        for place, photo in zip(exact_line["photos"], line["photos"]):
+            if place["name"] in added:
+                numbers = {key: photo[key] for key in ("east", "north", "altitude")}
+                moved = max(abs(number - place[key]) for key, number in numbers.items())
+                is_whole = all(type(number) is int for number in numbers.values())
+                assert moved <= (1 if is_whole else 0), photo
+                with_decimals += not is_whole
+                not_nearest += moved > 0.5
+                place.update(numbers)
+                listed.append("  {name} at east {east}, north {north}, altitude {altitude}".format(**photo))
+    assert rounded == expected
+    assert with_decimals == unrounded, with_decimals
+    if unrounded:
+        listed.append(f"{unrounded} photographs are left unrounded, so that the plan passes.")
+
+    lines = exact_report.splitlines()
+    assert result.returncode == 1
+    assert result.stdout.splitlines() == lines[: -2 - len(added)] + listed + [lines[-2], "Wrote whole.json."]
+    print(f"  In whole meters it took {seconds:.1f} s, and {not_nearest} were rounded the other way")
+    assert seconds < 5 * exact_seconds
+    return not_nearest
+
+
+def repair(name, peak, required, north_of=0, unrounded=0):
+    """Flies about 30 m over a plain, between lone peaks.
+
+    Returns the climb, the number added, and how many of those are rounded the other way.
+    """
     rng = random.Random(name)
     heights = [[0] * CELLS for _ in range(CELLS)]
     for at in rng.sample(range(CELLS * CELLS // 2), CELLS * CELLS // 30):
@@ -74,22 +109,28 @@ def repair(name, peak, required, north_of=0):
 
     climb, added = int(first.split()[1]), dict.fromkeys(line.split()[0] for line in rest[:-2])
     expect_kept(climb, added)
-    os.replace("out.json", "plan.json")
-    # From high up, every frame has most of the cells, and a whole survey takes too long for a test.
-    assert climb > 100 or run().returncode == 0, name
-    return climb, len(added)
+    not_nearest = expect_rounded(result.stdout, added, unrounded, seconds)
+    for written in ("out.json", "whole.json"):
+        os.replace(written, "plan.json")
+        # From high up, every frame has most of the cells, and a whole survey takes too long for a test.
+        assert climb > 100 or run().returncode == 0, (name, written)
+    return climb, len(added), not_nearest
 
 
-climb, added = repair("low peaks", lambda rng: 20, required=3)
+climb, added, _ = repair("low peaks", lambda rng: 20, required=3)
 assert climb > 0 and added > 1000, (climb, added)
 
-climb, added = repair("a thin plain", lambda rng: 0, required=8)
+# The nearest meters would leave 51 cells thin, and 3 photographs have no whole meters that will do.
+_, added, not_nearest = repair("uneven peaks", lambda rng: round(rng.uniform(10, 20), 2), required=3, unrounded=3)
+assert 0 < not_nearest < added / 2, (added, not_nearest)
+
+climb, added, _ = repair("a thin plain", lambda rng: 0, required=8)
 assert added > 10_000, (climb, added)
 
-climb, _ = repair("peaks of every height", lambda rng: rng.randrange(30, 8000), required=3)
+climb, _, _ = repair("peaks of every height", lambda rng: rng.randrange(30, 8000), required=3)
 assert climb > 7000, climb
 
-climb, _ = repair("a strip that wasn't flown", lambda rng: 0, required=100, north_of=200)
+climb, _, _ = repair("a strip that wasn't flown", lambda rng: 0, required=100, north_of=200)
 assert climb > 300, climb
 
 assert repair("more than all the places", lambda rng: 20, required=100_000) is None
