@@ -170,7 +170,7 @@ fn repaired(terrain: Terrain, plan: Plan, thin: [Patch], chosen: [Place], climb:
 
   flight = Plan { ..plan, photos: merged(plan.photos, climb, chosen) }
 
-  // That the choice covers them isn't proved, so it's checked.
+  // That the choice covers them, after any rounding, isn't proved. So it's checked.
   if not find_thin(thin, flight.frames(), plan.required_photos).is_empty() {
     panic("the places that were chosen cover every thin cell")
   }

@@ -1,7 +1,7 @@
 // Moves a repair's added photographs to whole meters. A repair has little to spare, so the nearest
 // meters can take a cell out of a frame, or a camera into the ground.
 import ./choice { cells_in_each }
-import ./clearance { is_clear }
+import ./clearance { is_buried, is_clear }
 import ./frame { Frame }
 import ./geometry { Point, max_coordinate, max_height, meter }
 import ./patches { Patch, Thin, find_thin }
@@ -18,6 +18,21 @@ pub fn to_whole_meters(
   needed: Int,
   chosen: [Place],
 ) -> List<Place> {
+  proved require every place in chosen { not is_buried(place.photo.frame, terrain) }
+
+  // **None is lost, renamed, moved by more than a meter or put in the ground.**
+  claim result.size == chosen.size
+  claim every i in 0..chosen.size { may_replace(result[i], chosen[i], terrain) }
+
+  // **They all go to the nearest meters, unless that would spoil the repair.**
+  spec at_nearest = chosen.map(place => nearest(place.photo.frame))
+  claim if (every frame in at_nearest { not is_buried(frame, terrain) })
+      and (every patch in patches {
+        (originals + at_nearest).count(frame => patch.is_in(frame)) >= needed
+      }) {
+    result.map(place => place.photo.frame) == at_nearest
+  }
+
   rounded = chosen.map(place => nearest(place.photo.frame))
   if rounded.all(frame => is_clear(frame, terrain))
       and find_thin(patches, originals + rounded, needed).is_empty() {
@@ -27,12 +42,21 @@ pub fn to_whole_meters(
   round_in_turn(terrain, find_thin(patches, originals, needed), chosen)
 }
 
+spec fn may_replace(rounded: Place, place: Place, terrain: Terrain) -> Bool {
+  is_within_a_meter(rounded.photo, place.photo, 0)
+    and rounded.after == place.after
+    and not is_buried(rounded.photo.frame, terrain)
+    and (is_whole(rounded.photo.frame) or rounded == place)
+}
+
 // Whether they differ only in east, north and altitude, and by at most a meter in each, once
 // `place` has climbed.
 pub spec fn is_within_a_meter(photo: Photo, place: Photo, climb: Int) -> Bool {
-  (here, there) = (photo.frame, place.frame)
-  (photo.name, photo.line) == (place.name, place.line)
-    and (here.camera, here.heading) == (there.camera, there.heading)
+  (photo.name, photo.line) == (place.name, place.line) and is_near(photo.frame, place.frame, climb)
+}
+
+spec fn is_near(here: Frame, there: Frame, climb: Int) -> Bool {
+  (here.camera, here.heading) == (there.camera, there.heading)
     and (here.position.east - there.position.east).abs() <= meter
     and (here.position.north - there.position.north).abs() <= meter
     and (here.altitude - (there.altitude + climb * meter)).abs() <= meter
@@ -46,6 +70,11 @@ pub fn is_whole(frame: Frame) -> Bool {
 
 // A place stays where it is if no position in whole meters will do.
 fn round_in_turn(terrain: Terrain, thin: [Thin], chosen: [Place]) -> List<Place> {
+  proved require every place in chosen { not is_buried(place.photo.frame, terrain) }
+
+  claim result.size == chosen.size
+  claim every i in 0..chosen.size { may_replace(result[i], chosen[i], terrain) }
+
   cells_in = cells_in_each(thin, chosen)
 
   // How many photographs each cell can afford to lose.
@@ -75,7 +104,15 @@ fn moved(place: Place, frame: Frame) -> Place {
   Place { ..place, photo: Photo { ..place.photo, frame } }
 }
 
+spec fn rounds_to(length: Int, whole: Int) -> Bool {
+  whole % meter == 0 and whole - meter / 2 <= length < whole + meter / 2
+}
+
 fn nearest(frame: Frame) -> Frame {
+  claim rounds_to(frame.position.east, result.position.east)
+    and rounds_to(frame.position.north, result.position.north)
+    and rounds_to(frame.altitude, result.altitude)
+
   position = Point {
     east: nearest_meter(frame.position.east),
     north: nearest_meter(frame.position.north),
@@ -89,6 +126,8 @@ fn nearest_meter(length: Int) -> Int { (length + meter / 2).floor_div(meter) * m
 
 // The closest come first. On a tie, it's the farthest east, then north, then up.
 fn whole_frames_near(frame: Frame) -> List<Frame> {
+  claim every each in result { is_whole(each) and is_near(each, frame, 0) }
+
   var near = List<Frame>()
   for east in whole_meters_near(frame.position.east, max_coordinate) {
     for north in whole_meters_near(frame.position.north, max_coordinate) {
