@@ -100,8 +100,6 @@ pub fn Survey.of(terrain: Terrain, plan: Plan) -> Survey {
     if plan.frames().count(frame => frame.contains(cell)) >= plan.required_photos {
       every_spot_is_shown(cell, plan.frames(), plan.required_photos)
     }
-  } by {
-    counted_means_shown(cell, plan.frames(), plan.required_photos)
   }
 
   // A surrounded spot is on the grid, so it has a cell, and that cell was found to be inside.
