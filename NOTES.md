@@ -21,7 +21,7 @@
 11. No existing file is ever changed.
 12. With `--whole-meters`, an added photograph is never more than a meter from its place in east, north
     or altitude.
-13. Without `--whole-meters`, no report or written plan is affected by that option's rules.
+13. Without `--whole-meters`, every report and written plan is as it was before that option.
 
 ## Other rules
 - A frame contains a cell only when the whole cell is in it, taken as a level square at the cell's

@@ -102,6 +102,20 @@ A survey of 360,000 cells and 12,000 photographs, with 12,000 thin cells, took a
 million cells, with 19 million thin, took 34 seconds and 3.8 GB. Time and memory also grow with
 `required_photos`: the smaller survey took 7 seconds and 1 GB when that was 10,000.
 
+### Whole meters
+For typing into a flight planner, add `--whole-meters`. The same repair is worked out, and then each added
+photograph's east, north and altitude go to the nearest meter, in the report and in the new plan. A half
+goes up, so -2.5 becomes -2. The original photographs aren't rounded. Without `--repair`, the option
+changes nothing.
+
+The new plan still has to pass. If the nearest meters would leave a cell thin, or put a camera in the
+ground, a photograph goes to other whole meters, at most a meter from its place in each of the three. So
+an altitude of 100.4 may become 101. If none of those will do, it keeps its decimals, and the report says:
+
+    1 photograph is left unrounded, so that the plan passes.
+
+Of 2,207 photographs added over uneven peaks, 26 were rounded the other way and 3 were left unrounded.
+
 ## Inputs
 Both files are in meters, in one projected coordinate system, with heights from one datum.
 
@@ -163,10 +177,15 @@ a spot is a position in whole micrometers.
 **Repairs**
 - The only call that writes a file is one that takes a free name, and it's made only with `--repair`.
 - What it writes is a plan that's accepted, and passes over the same terrain. This rests on two checks
-  that are made on every repair: that the chosen photographs cover the cells that were thin, and that the
-  text reads back as the plan that was worked out. That neither check ever fails is only tested.
+  that are made on every repair: that the chosen photographs, after any rounding, cover the cells that
+  were thin, and that the text reads back as the plan that was worked out. That neither check ever fails
+  is only tested.
 - A repaired plan has the same boundary and required count, and every original photograph, changed only
-  by the climb. Any other photograph in it is at a place that was found, raised by the climb.
+  by the climb. Any other photograph in it is at a place that was found, raised by the climb. With
+  `--whole-meters`, it's within a meter of there in east, north and altitude.
+- Rounding keeps the added photographs' names, lines and order, and each ends up in whole meters or
+  unmoved. All go to the nearest meters if they're then above the ground and cover the cells that it's
+  given. That the option has a repair rounded, with the cells that were thin, is only tested.
 - A place that's found is a quarter, half or three quarters of the way between neighbors on one line,
   to half a micrometer, with their camera and heading. That every such place is found is only tested.
 - The climb is the least that passes with all the usable places that were found, and "climbing alone" the
@@ -201,6 +220,8 @@ The proofs are about calls that finish. They don't rule out a crash, or running 
 - The map's digits and letters, and the wording of the report.
 - Which places a repair chooses, their names, and the order of the new plan's photographs. A slow model
   checks the choice and the order on generated surveys.
+- Where a photograph goes when the nearest meters won't do, and when it's left unrounded. A slow model
+  checks both. That whole meters are written without a decimal point, and alike in the report and the plan.
 - That the new plan keeps its notes, its overlap fields and the names of its other parts, and how it's
   laid out.
 - When `--repair` is refused, what happens if its file can't be written or two runs share one, and
