@@ -164,9 +164,10 @@ a spot is a position in whole micrometers.
 
 **Verdicts**
 - If a plan passes, every spot that its boundary goes around has a known height, and is within the
-  frames of the required number of photographs. This doesn't rely on how the cells inside are found.
+  frames of the required number of photographs. That leaves out the overlap of two loops that run
+  opposite ways.
 - A plan passes exactly when every cell that's found to be inside the boundary has the required count.
-  That no cell is found without some area inside is only tested.
+  That each of those cells really has some area inside is only tested.
 - A plan is given no verdict exactly when its boundary leaves the grid, no cell is found inside it, or
   a camera is at or below a cell of known height that it's over or touches.
 - The older checker's answer doesn't change a verdict, or whether there is one.
@@ -175,28 +176,32 @@ a spot is a position in whole micrometers.
   into the exit codes 0, 1 and 2 is only tested.
 
 **Repairs**
-- The only call that writes a file is one that takes a free name, and it's made only with `--repair`.
-- What it writes is a plan that's accepted, and passes over the same terrain. This rests on two checks
-  that are made on every repair: that the chosen photographs, after any rounding, cover the cells that
-  were thin, and that the text reads back as the plan that was worked out. That neither check ever fails
-  is only tested.
+- No existing file is changed, and no file is written without `--repair`.
+- A plan that's written is accepted, and passes over the same terrain. This is checked on every repair:
+  the program stops, and writes nothing, if a cell is still thin or the text doesn't read back as the
+  plan that was worked out. That it never has to stop is only tested.
 - A repaired plan has the same boundary and required count, and every original photograph, changed only
-  by the climb. Any other photograph in it is at a place that was found, raised by the climb. With
-  `--whole-meters`, it's within a meter of there in east, north and altitude.
-- Rounding keeps the added photographs' names, lines and order, and each ends up in whole meters or
-  unmoved. All go to the nearest meters if they're then above the ground and cover the cells that it's
-  given. That the option has a repair rounded, with the cells that were thin, is only tested.
-- A place that's found is a quarter, half or three quarters of the way between neighbors on one line,
-  to half a micrometer, with their camera and heading. That every such place is found is only tested.
-- The climb is the least that passes with all the usable places that were found, and "climbing alone" the
-  least that passes with none. A failing plan gets no repair only if it has a hole inside its boundary, or
-  if no climb within the limit would pass and leave every altitude within 1,000 km.
-  Printing these is only tested.
+  by the climb.
+- An added photograph is a quarter, half or three quarters of the way between neighbors on one line, to
+  half a micrometer. It has their camera and heading, and climbs with them. With `--whole-meters`, it's
+  within a meter of that place in east, north and altitude.
+- Rounding keeps the added photographs' names, lines and order, and leaves each either in whole meters or
+  unmoved. They all go to the nearest meters, unless that would put one in the ground or leave a cell
+  thin. That `--whole-meters` turns rounding on, and has it look at the right cells, is only tested.
+- The climb is the least that passes with all the usable places, and "climbing alone" is the least that
+  passes with none.
+- A repair is found for every failing plan, unless it has a hole inside its boundary, or no climb within
+  the limit would pass and leave every altitude within 1,000 km.
+
+Three things about repairs are only tested: that no usable place is missed, that a repair that's found
+gets saved in the file that you named, and that the report gives the same climb and added photographs
+as that file.
 
 **Holes**
-- Every height that's kept from a grid is a number as it's written there, to a micrometer, and is
-  between -500 m and 9,000 m. So a marker such as -9999 or -32768 is never taken for ground.
-  Recognizing a `NODATA_value` within that range is only tested.
+- Every height that's kept from a grid is between -500 m and 9,000 m, and a number beyond those isn't
+  moved into that range. So a marker such as -9999 or -32768 is never taken for ground. Converting each
+  number to micrometers, putting it in its cell, and recognizing a `NODATA_value` within that range are
+  only tested.
 
 **The report**
 - The table's totals are the numbers of thin cells and of cells found inside, and the first is 0
