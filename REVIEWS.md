@@ -79,3 +79,72 @@ README.md or NOTES.md names each of these. I tried them all, and none gives a wa
    frame with under a millimeter to spare, so it should be rare.
 7. **A large repair can need more memory than a laptop has.** With 25 million cells, 80% and 70% overlap and
    `required_photos` of 20, it took 118 seconds and 9 GB. The check alone took 12 seconds.
+
+## 2027-01-09, at 9715c41
+One more mild bug. The code hasn't changed since the review above, so its two bugs are still open. I looked
+where it didn't: at the report, the older checker, and how the program is run.
+
+### What I tried
+- 2,942 random surveys against a new Python model of the table, the gaps, the photographs beside them, the
+  map and its letters, with slanted, crossing and wandering lines. They had 4,518 listed gaps. The older
+  checker's columns were compared with that script run by itself.
+- Odd values in `forward_overlap`, odd file names, and 3,000 plans in one run.
+- Running through a link, without main.foreign, with an empty or misleading environment, and with closed
+  streams. Interrupting a repair, and killing the older checker's process.
+- Grids of up to 289 million cells (76 seconds and 12 GB), a boundary of 250 strips, 55,589 gaps all listed,
+  and repairs with a climb of up to 10,000 m.
+
+### Bugs
+**1. At the end of a line, a gap's report can leave out the photograph that only just misses it.**
+
+g.asc:
+
+    ncols 1
+    nrows 1
+    xllcorner 0
+    yllcorner 0
+    cellsize 10
+    0
+
+p.json, which has 60% and 30% overlap, and whose lines stop a little too soon:
+
+    {"camera": {"focal_length_mm": 50, "sensor_along_mm": 50, "sensor_across_mm": 50},
+     "boundary": [[0, 0], [10, 0], [10, 10], [0, 10]], "required_photos": 2,
+     "lines": [
+       {"heading": 90, "photos": [{"name": "N", "east": -1, "north": 75, "altitude": 100}]},
+       {"heading": 90, "photos": [{"name": "A", "east": -41, "north": 5, "altitude": 100},
+                                  {"name": "B", "east": -1, "north": 5, "altitude": 100}]},
+       {"heading": 90, "photos": [{"name": "S", "east": -1, "north": -65, "altitude": 100}]}]}
+
+`tmp/main g.asc p.json` prints:
+
+    Gap A: 1 cell, down to 1 photograph at east 5, north 5, height 0 m
+      to the north: N, whose frame is 25 m short
+      to the south: S, whose frame is 25 m short
+
+The right answer is what it prints when N's line is taken out of the plan:
+
+      to the west: A, whose frame is 1 m short
+      to the east: no photograph that misses it
+
+NOTES.md says that the photograph whose frame comes nearest is named. Its one exception is for choosing the
+narrower of two pairs, and here there's only one pair. Moving A by 1 m makes the plan pass, but the report
+suggests that the lines are much too far apart. With N and S 500 m away it still names them, as 455 m short.
+The verdict is right. This happened to 56 of the 4,518 gaps. The model in src/sides.tests allows this
+answer, so it and NOTES.md disagree.
+
+### For the owner to decide
+These are in addition to the seven above.
+1. **A repair can put a camera over ground of unknown height, with no warning.** It added one at altitude 80
+   over a hole between two cells that are 300 m high, just outside the boundary. It also adds them off the grid.
+2. **A gap that's above the cameras is reported as a near miss.** A 500 m peak between two cameras at
+   altitude 100 had each frame "15.9 m short", though no move sideways would show it.
+3. **Heights can land in the wrong cells, with no warning.** A failing plan passed when `ncols` and `nrows`
+   were swapped, and another when one row was a height short and a later one had an extra. Each row was on
+   its own line, so the file showed the mistake.
+4. **The wrong units can pass a failing plan.** With the grid and the plan in degrees (`cellsize 0.00833`), two
+   photographs from 100 m up passed a site about 2 km long. A line that runs east failed at heading 90, and
+   passed at 1.5708, which is that in radians. Should a heading that's far from its line's direction get a warning?
+5. **If the older checker's process is killed, every verdict in the run is lost.** The program panics with exit
+   code 101, which README.md doesn't list, where an exception in that checker only gives "no verdict". I killed
+   it by hand, and found no input that does it.
