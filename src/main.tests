@@ -870,3 +870,33 @@ test "whole meters change neither the climb nor its limit" with scenarios {
     expect run_command("t.asc out.json").exit_code == 0
   })
 }
+
+fn photo(name: Str, east: F64, north: F64, altitude: F64) -> Text {
+  "\{\"name\": \"{name}\", \"east\": {east}, \"north\": {north}, \"altitude\": {altitude}}"
+}
+
+// Its lines run east. From 100 m up, a frame is 100 m across and twice `sensor_along` long.
+fn plan_with(sensor_along: Int, boundary: Str, required: Int, lines: [List<Text>]) -> Text {
+  listed = lines.map(photos => "\{\"heading\": 90, \"photos\": [{photos.join(", ")}]}")
+  """
+    \{"camera": \{"focal_length_mm": 50, "sensor_along_mm": {sensor_along}, "sensor_across_mm": 50},
+     "boundary": {boundary}, "required_photos": {required}, "lines": [{listed.join(", ")}]}
+    """
+}
+
+test "a survey in degrees is refused" with scenarios {
+  grid = "ncols 3\nnrows 2\nxllcorner 8.5\nyllcorner 47.2\ncellsize 0.00833\n0 0 0\n0 0 0\n"
+  boundary = "[[8.5, 47.2], [8.52499, 47.2], [8.52499, 47.21666], [8.5, 47.21666]]"
+  line = [photo("A", 8.505, 47.208, 100.0), photo("B", 8.52, 47.208, 100.0)]
+  stderr = "overlap: t.asc: the grid seems to be in degrees, and must be in projected meters\n"
+  expect_run(grid, [plan_with(50, boundary, 2, [line])], CommandResult { exit_code: 2, stderr })
+}
+
+test "a projected grid may have tiny cells, and wrapped rows" with scenarios {
+  grid = "ncols 3\nnrows 2\nxllcorner 430000\nyllcorner 5210000\ncellsize 0.01\n0 0\n0\n\n0 0 0\n"
+  boundary =
+    "[[430000, 5210000], [430000.03, 5210000], [430000.03, 5210000.02], [430000, 5210000.02]]"
+  line = [photo("A", 430_000.0, 5_210_000.0, 100.0), photo("B", 430_020.0, 5_210_000.0, 100.0)]
+  stdout = "{headings}p.json         0 m    80.0%     -  approved     pass     0 of 6\n"
+  expect_run(grid, [plan_with(50, boundary, 2, [line])], CommandResult { stdout })
+}
