@@ -144,6 +144,43 @@ test "a damaged grid is refused" {
     == "the grid must lie within 100,000 km of 0"
 }
 
+const in_degrees = "the grid seems to be in degrees, and must be in projected meters"
+
+// Places one cell by its corner, or by its center. The arguments are in millionths.
+fn placed(point: Str, west: Int, south: Int, size: Int) -> Text {
+  inset = if point == "center" { 5 * size } else { 0 }
+  "ncols 1\nnrows 1\ncellsize {size}e-6\n"
+    + "xll{point} {10 * west + inset}e-7\nyll{point} {10 * south + inset}e-7\n0\n"
+}
+
+type Longitude = Int where -180_000_000 <= it <= 360_000_000
+type Latitude = Int where -90_000_000 <= it <= 90_000_000
+type FineCell = Int where 1 <= it < 20_000
+
+test "a fine grid in degrees is refused, anywhere on Earth" (
+  west: Longitude,
+  south: Latitude,
+  size: FineCell,
+) {
+  expect problem(placed(each("corner", "center"), west, south, size)) == in_degrees
+}
+
+test "a grid is in meters if its cells or its corner are just beyond those limits" {
+  for west in [-180_000_001, -180_000_000, 0, 360_000_000, 360_000_001] {
+    for south in [-90_000_001, -90_000_000, 0, 90_000_000, 90_000_001] {
+      for size in [1000, 8333, 10_000, 19_999, 20_000] {
+        is_in_degrees = Longitude.of(west) is not none
+          and Latitude.of(south) is not none
+          and FineCell.of(size) is not none
+        for point in ["corner", "center"] {
+          expect problem(placed(point, west, south, size))
+            == if is_in_degrees { in_degrees } else { "none" }
+        }
+      }
+    }
+  }
+}
+
 test "a height must be a number" {
   word = each("x", "nan", "inf", "1,5")
   expect problem("{header}1 2 3\n4 {word} 6") == "line 7: expected a height, but found {word}"
