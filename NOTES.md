@@ -31,6 +31,8 @@
 - A cell that the boundary only touches is outside it.
 - A seabed at -500 m or lower, or a site whose local datum is far from sea level, shows as holes until
   it's shifted.
+- The corner that shows a grid to be in degrees is the outer one, even if the header gives a center, and
+  it's rounded to six decimals first.
 - A grid's rows may be wrapped over lines, and the last needn't end in a newline.
 - The photographs "on either side" of a gap are the one whose frame comes nearest to showing its
   thinnest cell, and the one that comes nearest from the opposite side.

@@ -12,6 +12,8 @@ A plan can pass in spite of any of these.
   aren't traced.
 - Only the camera positions are checked against the ground, with no margin. The path between them isn't.
 - An unnamed marker that could be land, such as 0 or -99, is taken as ground.
+- A grid in degrees is caught only if its cells are under 0.02, and its corner could be a longitude and
+  a latitude (see Inputs). A coarser one is read as meters, and so is one in feet.
 - A grid is checked only for its total number of heights, so one that's cut off inside its last height
   is accepted. So is one with a height missing from one row and added to another.
 - Where two loops of a boundary run opposite ways, their overlap is left out of the survey.
@@ -122,6 +124,10 @@ Both files are in meters, in one projected coordinate system, with heights from 
 **The terrain** is an Esri ASCII grid, such as examples/hills.asc. It must cover the whole boundary.
 A cell is a hole if it holds the grid's `NODATA_value`, or a height that no land has: -500 m or lower,
 or 9,000 m or higher. A hole inside the boundary fails the plan.
+
+A grid is refused if it seems to have been misread:
+- **It's in degrees.** Its cell size is under 0.02, and its lower left corner has an east from -180 to 360
+  and a north from -90 to 90. A grid in meters that fits that has to be shifted, along with its plans.
 
 **A plan** is JSON:
 

@@ -26,12 +26,16 @@ pub fn read(text: Str) -> Terrain {
   columns = header.count(:ncols)
   rows = header.count(:nrows)
   cell_size = header.length(:cellsize)
+  west = header.edge(:xllcorner, :xllcenter, cell_size)
+  south = header.edge(:yllcorner, :yllcenter, cell_size)
+  if seems_in_degrees(west, south, cell_size) {
+    fail GridError { message: "the grid seems to be in degrees, and must be in projected meters" }
+  }
+
   if cell_size < 0.001 {
     fail GridError { message: "cellsize must be at least 0.001 m" }
   }
 
-  west = header.edge(:xllcorner, :xllcenter, cell_size)
-  south = header.edge(:yllcorner, :yllcenter, cell_size)
   no_data = header.values.get(:nodata_value).map(word => Marker { word, number: word.to_float() })
 
   // The header's sizes aren't trusted for an allocation, and a row may be wrapped over lines.
@@ -56,6 +60,16 @@ pub fn read(text: Str) -> Terrain {
   eastings = grid_lines(west, cell_size, columns)
   northings = grid_lines(south, cell_size, rows).reversed()
   Terrain.of(eastings, northings, heights) else panic("the sizes have been checked")
+}
+
+// The corner is rounded first, so that one that's worked out from a center isn't put beyond a limit
+// by a float's error.
+fn seems_in_degrees(west: F64, south: F64, cell_size: F64) -> Bool {
+  cell_size < 0.02
+    and from_meters(west) is some(east)
+    and from_meters(south) is some(north)
+    and -180 * meter <= east <= 360 * meter
+    and -90 * meter <= north <= 90 * meter
 }
 
 // Each line is rounded by itself. Rounding the cell size would put the far ones out of place.
