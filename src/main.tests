@@ -900,3 +900,19 @@ test "a projected grid may have tiny cells, and wrapped rows" with scenarios {
   stdout = "{headings}p.json         0 m    80.0%     -  approved     pass     0 of 6\n"
   expect_run(grid, [plan_with(50, boundary, 2, [line])], CommandResult { stdout })
 }
+
+const small_square = "[[0, 0], [20, 0], [20, 20], [0, 20]]"
+
+test "a grid whose ncols and nrows are swapped is refused" with scenarios {
+  grid = "ncols 2\nnrows 3\nxllcorner 0\nyllcorner 0\ncellsize 10\n0 95 0\n0 0 0\n"
+  plan_json = plan_with(50, small_square, 1, [[photo("A", 5.0, 5.0, 100.0)]])
+  stderr = "overlap: t.asc: ncols and nrows seem to be swapped: the lines fit ncols 3 and nrows 2\n"
+  expect_run(grid, [plan_json], CommandResult { exit_code: 2, stderr })
+}
+
+test "a grid with one row a height short, and an extra in the next, is refused" with scenarios {
+  grid = "ncols 3\nnrows 2\nxllcorner 0\nyllcorner 0\ncellsize 10\n0 0\n95 0 0 0\n"
+  plan_json = plan_with(50, small_square, 1, [[photo("A", 15.0, 15.0, 100.0)]])
+  stderr = "overlap: t.asc: line 6: expected 3 heights, but found 2\n"
+  expect_run(grid, [plan_json], CommandResult { exit_code: 2, stderr })
+}
