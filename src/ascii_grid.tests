@@ -86,9 +86,42 @@ test "the lowest and highest land are ground" {
     == [[-500 * meter + 1, -440 * meter, -meter], [0, 8849 * meter, 9000 * meter - 1]]
 }
 
+// The ticket's words. `text` is a grid with the right total, and its heights follow `header_lines`.
+fn layout_problem(text: Str, header_lines: Int, columns: Int, rows: Int) -> Text {
+  sizes = text.lines().map(line => line.words().count())
+  filled = List.filled_by(sizes.size, i => i).filter(i => i >= header_lines and sizes[i] > 0)
+  if filled.size == rows and filled.first_where(i => sizes[i] != columns) is some(i) {
+    return "line {i + 1}: expected {columns} heights, but found {sizes[i]}"
+  }
+
+  if columns != rows and filled.size == columns and filled.all(i => sizes[i] == rows) {
+    return "ncols and nrows seem to be swapped: the lines fit ncols {rows} and nrows {columns}"
+  }
+
+  "none"
+}
+
+test "of all the ways to put a small grid on lines, just those that seem misread are refused" {
+  (columns, rows) = each((1, 1), (1, 3), (3, 1), (2, 2), (2, 3), (3, 2), (4, 2), (2, 4), (3, 3))
+  (gap, line_end) = each(("", "\n"), ("\n", "\n\n"), (" \r\n", " \r\n\t\r\n"))
+  for breaks in 0..1 << (columns * rows) {
+    var text = "ncols {columns}\nnrows {rows}\nxllcorner 0\nyllcorner 0\ncellsize 10\n{gap}"
+    for at in 0..columns * rows {
+      text.add("{at}{if (breaks >> at) % 2 == 1 { line_end } else { " " }}")
+    }
+
+    expect problem(text) == layout_problem(text, 5, columns, rows)
+    if problem(text) == "none" {
+      expect read(text).heights == List.filled_by(rows, row => {
+        List.filled_by(columns, column => Height.of((row * columns + column) * meter))
+      })
+    }
+  }
+}
+
 type Centimeters = Int where -49_999 <= it <= 899_999
 
-test "each height and hole lands in its own cell, however the lines are wrapped" (
+test "each height and hole lands in its own cell, unless the lines have the grid refused" (
   grid: [[Centimeters?; 3]; 2],
   ends_line: [Bool; 6],
 ) {
@@ -98,7 +131,8 @@ test "each height and hole lands in its own cell, however the lines are wrapped"
     text.add(if ends_line[at] { "\n" } else { " " })
   }
 
-  terrain = read(text)
+  expect problem(text) == layout_problem(text, 6, columns: 3, rows: 2)
+  terrain = read(text) catch _ { return }
   for at in 0..6 {
     (row, column) = (at / 3, at % 3)
     expect terrain.heights[row][column] == grid[row][column].map(height => height * meter / 100)
