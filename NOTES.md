@@ -33,7 +33,8 @@
   it's shifted.
 - The corner that shows a grid to be in degrees is the outer one, even if the header gives a center, and
   it's rounded to six decimals first.
-- A grid's rows may be wrapped over lines, and the last needn't end in a newline.
+- A grid's last line needn't end in a newline. A grid with the wrong total, or a height that isn't a
+  number, is refused for that and not for how its lines are laid out.
 - The photographs "on either side" of a gap are the one whose frame comes nearest to showing its
   thinnest cell, and the one that comes nearest from the opposite side.
 - The older checker is legacy/flat_overlap.py, written here from the usual formulas for forward and

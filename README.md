@@ -14,8 +14,9 @@ A plan can pass in spite of any of these.
 - An unnamed marker that could be land, such as 0 or -99, is taken as ground.
 - A grid in degrees is caught only if its cells are under 0.02, and its corner could be a longitude and
   a latitude (see Inputs). A coarser one is read as meters, and so is one in feet.
-- A grid is checked only for its total number of heights, so one that's cut off inside its last height
-  is accepted. So is one with a height missing from one row and added to another.
+- Heights in the wrong cells are caught only if each row has its own line. In a grid whose rows are wrapped
+  or run together, a height may be missing from one row and added to another, or `ncols` and `nrows` may be
+  swapped. A grid that has both mistakes is accepted too, and so is one that's cut off inside its last height.
 - Where two loops of a boundary run opposite ways, their overlap is left out of the survey.
 
 ## Running it
@@ -128,6 +129,11 @@ or 9,000 m or higher. A hole inside the boundary fails the plan.
 A grid is refused if it seems to have been misread:
 - **It's in degrees.** Its cell size is under 0.02, and its lower left corner has an east from -180 to 360
   and a north from -90 to 90. A grid in meters that fits that has to be shifted, along with its plans.
+- **A row is the wrong length.** The heights are on exactly `nrows` lines, and those don't all hold `ncols`.
+  The message names the first that doesn't, counting the file's lines from 1.
+- **`ncols` and `nrows` are swapped.** They differ, and the heights are on exactly `ncols` lines of `nrows` each.
+
+Blank lines are ignored. Otherwise rows may be wrapped or run together, so long as the total is right.
 
 **A plan** is JSON:
 

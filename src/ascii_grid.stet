@@ -39,15 +39,19 @@ pub fn read(text: Str) -> Terrain {
   no_data = header.values.get(:nodata_value).map(word => Marker { word, number: word.to_float() })
 
   // The header's sizes aren't trusted for an allocation, and a row may be wrapped over lines.
-  var heights = List<List<Height?>>(), row = List<Height?>()
+  var heights = List<List<Height?>>(), row = List<Height?>(), layout = Layout { columns, rows }
   for index in first_row..lines.size {
     invariant every height in row { could_be_land(height) }
     invariant every done in heights, height in done { could_be_land(height) }
 
+    var size = 0
     for word in lines[index].words() {
       row.push(read_height(word, no_data, index + 1))
       if row.size == columns { heights.push(replace(edit row, [])) }
+      size += 1
     }
+
+    if size > 0 { layout.add(Line { number: index + 1, size }) }
   }
 
   if heights.size != rows or not row.is_empty() {
@@ -57,6 +61,7 @@ pub fn read(text: Str) -> Terrain {
     }
   }
 
+  layout.check()
   eastings = grid_lines(west, cell_size, columns)
   northings = grid_lines(south, cell_size, rows).reversed()
   Terrain.of(eastings, northings, heights) else panic("the sizes have been checked")
@@ -70,6 +75,42 @@ fn seems_in_degrees(west: F64, south: F64, cell_size: F64) -> Bool {
     and from_meters(south) is some(north)
     and -180 * meter <= east <= 360 * meter
     and -90 * meter <= north <= 90 * meter
+}
+
+// A line of the file that has `size` heights on it. `number` counts from 1.
+data Line { number: Int, size: Int }
+
+// How the heights are spread over lines. It's a tally, since there may be a line for every cell.
+data Layout {
+  columns: Int,
+  rows: Int,
+  lines: Int = 0,
+  first_odd: Line? = none,
+  all_hold_nrows: Bool = true,
+}
+
+fn Layout.add(edit self, line: Line) {
+  @lines += 1
+  if line.size != @columns and @first_odd is none { @first_odd = line }
+  if line.size != @rows { @all_hold_nrows = false }
+}
+
+// Rows may be wrapped or run together. But if the file has a line for each row, or would with the
+// header's sizes swapped, its lines show where the heights were meant to go.
+fn Layout.check(self) {
+  odd = @first_odd else return
+  if @lines == @rows {
+    fail GridError {
+      message: "line {odd.number}: expected {@columns} heights, but found {odd.size}",
+    }
+  }
+
+  if @lines == @columns and @all_hold_nrows {
+    fail GridError {
+      message: "ncols and nrows seem to be swapped: "
+        + "the lines fit ncols {@rows} and nrows {@columns}",
+    }
+  }
 }
 
 // Each line is rounded by itself. Rounding the cell size would put the far ones out of place.

@@ -19,7 +19,7 @@ test "the first row is the northern one" {
 test "other tools' spellings give the same grid" {
   other =
     "\u{feff}NROWS\t2\r\nNCOLS  3\r\n\r\nXLLCENTER 105.0\r\nYLLCENTER 2.05e2\r\nCELLSIZE 10\r\n"
-      + " 1.0 2\r\n3 4.00000001 5 6"
+      + " 1.0 2\r\n3 4.00000001 5\r\n6"
   expect read(other) == read(header + "1 2 3\n4 5 6\n")
 }
 
