@@ -550,6 +550,7 @@ test "a place isn't used until it has climbed out of the ground" with scenarios 
 
     Climb 4 m and add 1 photograph.
       A1b at east 45, north 15, altitude 104
+    Warning: A1b is less than 30 m above the ground.
     Climbing alone would take more than 4 m.
     Wrote out.json.
 
@@ -915,4 +916,78 @@ test "a grid with one row a height short, and an extra in the next, is refused" 
   plan_json = plan_with(50, small_square, 1, [[photo("A", 15.0, 15.0, 100.0)]])
   stderr = "overlap: t.asc: line 6: expected 3 heights, but found 2\n"
   expect_run(grid, [plan_json], CommandResult { exit_code: 2, stderr })
+}
+
+test "a repair warns of cameras over a hole, and just above a peak" with scenarios {
+  stdout = """
+    Plan    Avg ground  Forward  Side  Old checker  Terrain  Thin cells
+    p.json         0 m     0.0%     -  rejected     FAIL     12 of 12
+
+    == p.json needs 1 photograph of each cell ==
+
+    0A0 0 0 0 0 0 0 0 0 0 0
+
+    North is up. Squares are 10 m, and the top left corner is east 0, north 10.
+    . covered   0-9 too few photographs (+ is 10 or more)   ? no height
+    A a gap's worst cell   a the cameras on either side of it
+
+    Gap A: 12 cells, down to 0 photographs at east 5, north 5, height 0 m
+      to the west: A, whose frame is 10 m short
+      to the east: B, whose frame is 120 m short
+
+    == Repair ==
+
+    Climb 0 m and add 3 photographs.
+      Aa at east 20, north 15, altitude 80
+      Ab at east 60, north 15, altitude 80
+      Ac at east 100, north 15, altitude 80
+    Warning: Ab is over ground of unknown height.
+    Warning: Ac is over ground of unknown height.
+    Warning: Ac is less than 30 m above the ground.
+    Climbing alone would take more than 100 m.
+    Wrote out.json.
+
+    """
+  rows = ["0 50 0 0 300 -9999 -9999 300 0 79.999 -9999 0", "0 0 0 0 0 0 0 0 0 0 0 0"]
+  line = [photo("A", -20.0, 15.0, 80.0), photo("B", 140.0, 15.0, 80.0)]
+  with_survey(rows, plan_with(25, "[[0, 0], [120, 0], [120, 10], [0, 10]]", 1, [line]), () => {
+    expect run_command(repair_command) == CommandResult { exit_code: 1, stdout }
+    expect run_command("t.asc out.json").exit_code == 0
+  })
+}
+
+test "a repair warns of a camera off the grid, and one that's rounded down too low" with scenarios {
+  stdout = """
+    Plan    Avg ground  Forward  Side  Old checker  Terrain  Thin cells
+    p.json         0 m     0.0%     -  rejected     FAIL     6 of 6
+
+    == p.json needs 1 photograph of each cell ==
+
+    0A0 0 0 0 0
+
+    North is up. Squares are 10 m, and the top left corner is east 0, north 10.
+    . covered   0-9 too few photographs (+ is 10 or more)   ? no height
+    A a gap's worst cell   a the cameras on either side of it
+
+    Gap A: 6 cells, down to 0 photographs at east 5, north 5, height 0 m
+      to the west: A, whose frame is 39.9 m short
+      to the east: B, whose frame is 89.9 m short
+
+    == Repair ==
+
+    Climb 0 m and add 3 photographs.
+      Aa at east -10, north 15, altitude 80
+      Ab at east 30, north 15, altitude 80
+      Ac at east 70, north 15, altitude 80
+    Warning: Aa is over ground of unknown height.
+    Warning: Ab is less than 30 m above the ground.
+    Climbing alone would take more than 100 m.
+    Wrote out.json.
+
+    """
+  rows = ["0 0 0 50.2 0 0 0 0", "0 0 0 0 0 0 0 0"]
+  line = [photo("A", -50.0, 15.0, 80.4), photo("B", 110.0, 15.0, 80.4)]
+  with_survey(rows, plan_with(25, "[[0, 0], [60, 0], [60, 10], [0, 10]]", 1, [line]), () => {
+    expect run_command(whole_command) == CommandResult { exit_code: 1, stdout }
+  })
 }
