@@ -21,7 +21,7 @@
 11. No existing file is ever changed.
 12. With `--whole-meters`, an added photograph is never more than a meter from its place in east, north
     or altitude.
-13. Without `--whole-meters`, every report and written plan is as it was before that option.
+13. No added photograph is over unknown ground, or less than 30 m above the ground, without a warning.
 
 ## Other rules
 - A frame contains a cell only when the whole cell is in it, taken as a level square at the cell's
@@ -67,6 +67,7 @@
   another has its square. A gap's letter comes before a camera's, and then the larger gap's.
 - A place for an added photograph is rounded to a micrometer, and a half goes up. Two photographs have
   the same east and north if they do to a micrometer. A place off the grid, or over a hole, is usable.
+- A camera on the grid's outer edge isn't off the grid, so that alone gets no warning.
 - No climb is tried that would take a camera above 1,000 km, since that plan would be refused. The
   report still gives the limit in use.
 - Only photographs' names count as names that the plan already has. An added photograph has no note.

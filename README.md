@@ -96,6 +96,15 @@ A repair raises every camera by one whole number of meters, and adds photographs
 - **A name** is that of the original photograph before it, with `a`, `b` or `c` for how far along it is,
   and then `+` for as long as the name is taken.
 
+A repair keeps no margin from the ground, so read its warnings, which come just before "Climbing alone":
+
+    Warning: Ab is over ground of unknown height.
+    Warning: Ab is less than 30 m above the ground.
+
+The first is for an added camera that's off the grid or over a hole, and the second goes by the highest
+known cell that it's over. A camera is over every cell that it touches, at its position in the new plan.
+Warnings change neither the repair nor the exit code, and the original photographs get none.
+
 The new plan keeps everything else, including names, notes and the two overlap fields. Nothing is
 written if the plan passes, has a hole inside its boundary, or can't be repaired within the limit, and the
 report says which. If the file exists already, or there's more than one plan, the run is refused with

@@ -1,6 +1,6 @@
 // Checks a plan's camera positions against the ground.
 import ./frame { Frame }
-import ./geometry { Height }
+import ./geometry { Height, meter }
 import ./plan { Photo }
 import ./terrain { Terrain }
 
@@ -35,4 +35,29 @@ pub fn find_buried(terrain: Terrain, photos: [Photo]) -> List<Buried> {
   }
 
   buried
+}
+
+// What a crew should know before it flies to a position that the program has proposed.
+pub table Hazard | wording: Str {
+  unknown_ground | "is over ground of unknown height"
+  low            | "is less than 30 m above the ground"
+}
+
+pub data Warning { name: Text, hazard: Hazard }
+
+// They're in the order of the photographs.
+pub fn find_warnings(terrain: Terrain, photos: [Photo]) -> List<Warning> {
+  var warnings = List<Warning>()
+  for photo in photos {
+    spot = photo.frame.position
+    if not terrain.extent().has(spot) or terrain.has_hole_at(spot) {
+      warnings.push(Warning { name: photo.name, hazard: :unknown_ground })
+    }
+
+    if terrain.highest_at(spot) is some(ground) and photo.frame.altitude - ground < 30 * meter {
+      warnings.push(Warning { name: photo.name, hazard: :low })
+    }
+  }
+
+  warnings
 }

@@ -25,3 +25,15 @@ test "a camera may be below the datum, if the ground is lower" {
   expect not is_found(terrain_of([[-400]]), frame_at(5, 5, -399))
   expect is_found(terrain_of([[-400]]), frame_at(5, 5, -400))
 }
+
+fn hazards(terrain: Terrain, frame: Frame) -> List<Hazard> {
+  find_warnings(terrain, [Photo { name: "p1", line: 0, frame }]).map(warning => warning.hazard)
+}
+
+test "a camera on the grid's outer edge is over known ground, and one on a hole's edge isn't" {
+  terrain = terrain_of([[0, 0], [0, -9999]])
+  expect hazards(terrain, frame_at(0, 20, 30)) == []
+  expect hazards(terrain, frame_at(-1, 20, 1)) == [:unknown_ground]
+  expect hazards(terrain, frame_at(10, 10, 30)) == [:unknown_ground]
+  expect hazards(terrain, frame_at(10, 10, 29)) == [:unknown_ground, :low]
+}

@@ -712,6 +712,7 @@ test "a repair still passes where the nearest meters would leave a gap" with sce
   with_survey(["0 0 0 80.3 0 0 0 0 0"], over_bump.replace("100", "100.4"), () => {
     expect run_command(whole_command).stdout.ends_with(
       "Climb 0 m and add 1 photograph.\n  A1b at east 35, north 5, altitude 101\n"
+        + "Warning: A1b is less than 30 m above the ground.\n"
         + "Climbing alone would take 80 m.\nWrote out.json.\n"
     )
     expect run_command("t.asc out.json").exit_code == 0

@@ -2,7 +2,7 @@
 part proofs/repair
 
 import ./choice
-import ./clearance { is_buried, is_clear }
+import ./clearance { Warning, find_warnings, is_buried, is_clear }
 import ./climbs { Climb, after, covers, has_room, higher_is_no_worse, raised, views }
 import ./frame { Frame }
 import ./geometry { Cell, meter }
@@ -13,9 +13,15 @@ import ./rounding { is_within_a_meter, to_whole_meters }
 import ./survey { Survey, is_accepted, is_covered }
 import ./terrain { Terrain }
 
-// `plan` is the repaired one, and `added` its new photographs, in order. `climb_alone` is what it
-// would take without them, and is none if that's beyond the limit.
-pub data Repair { plan: Plan, climb: Climb, added: List<Photo>, climb_alone: Climb? }
+// `plan` is the repaired one, `added` its new photographs, in order, and `warnings` are about
+// those. `climb_alone` is what it would take without them, and is none if that's beyond the limit.
+pub data Repair {
+  plan: Plan,
+  climb: Climb,
+  added: List<Photo>,
+  warnings: List<Warning>,
+  climb_alone: Climb?,
+}
 
 pub type Outcome = found(Repair) | not_needed | has_hole | beyond_limit
 
@@ -83,10 +89,12 @@ pub fn find(
     chosen = to_whole_meters(terrain, thin, originals, plan.required_photos, chosen)
   }
 
+  added = chosen.map(place => place.photo)
   :found(Repair {
     plan: repaired(terrain, plan, thin, chosen, climb),
     climb,
-    added: chosen.map(place => place.photo),
+    added,
+    warnings: find_warnings(terrain, added),
     climb_alone: least_climb(terrain, plan, thin, [], limit),
   })
 }

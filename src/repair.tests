@@ -118,10 +118,13 @@ fn model(terrain: Terrain, plan: Plan, limit: Climb) -> Outcome {
     all[best else panic("there are places")].is_used = true
   }
 
+  // The warnings have a model of their own, in repair_report.tests.
+  added = all.filter(slot => slot.is_used and slot.quarters > 0).map(slot => slot.photo)
   :found(Repair {
     plan: flown(plan, all),
     climb,
-    added: all.filter(slot => slot.is_used and slot.quarters > 0).map(slot => slot.photo),
+    added,
+    warnings: find_warnings(terrain, added),
     climb_alone: model_climb(terrain, plan, limit, with_all: false),
   })
 }
@@ -225,7 +228,8 @@ test "agrees with the slow model in whole meters, and still passes" (seed: u64) 
     flight = model_rounded(terrain, exact)
     expect Survey.of(terrain, flight).passes()
     added = flight.photos.filter(photo => exact.added.any(each => each.name == photo.name))
-    expected = :found(Repair { ..exact, plan: flight, added })
+    warnings = find_warnings(terrain, added)
+    expected = :found(Repair { ..exact, plan: flight, added, warnings })
   }
 
   expect outcome(terrain, plan, 60, in_whole_meters: true) == expected

@@ -1,5 +1,6 @@
 // Describes a repair in words.
 import printf { replace_control_chars }
+import ./clearance { Warning }
 import ./climbs { Climb }
 import ./geometry { to_meters }
 import ./plan { Photo }
@@ -22,7 +23,12 @@ fn steps(found: Repair, limit: Climb, in_whole_meters: Bool) -> Text {
   alone = if found.climb_alone is some(climb) { "{climb}" } else { "more than {limit}" }
   "Climb {found.climb} m and add {counted(found.added.size, "photograph", "photographs")}.\n"
     + (if in_whole_meters { rounded_lines(found.added) } else { photo_lines(found.added, meters) })
+    + found.warnings.map(warning => warning_line(warning)).join("")
     + "Climbing alone would take {alone} m.\n"
+}
+
+fn warning_line(warning: Warning) -> Text {
+  "Warning: {replace_control_chars(warning.name)} {warning.hazard.wording}.\n"
 }
 
 // These are typed in by hand, so one that's unrounded has all the decimals that the new plan does.

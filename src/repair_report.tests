@@ -10,9 +10,11 @@ fn described(
   added: [Photo],
   climb_alone: Climb?,
   in_whole_meters: Bool = false,
+  take warnings: List<Warning> = [],
 ) -> Text {
   plan = plan_of(square(0, 0, 10), 1, [])
-  describe(:found(Repair { plan, climb, added: copy added, climb_alone }), 10_000, in_whole_meters)
+  found = Repair { plan, climb, added: copy added, warnings, climb_alone }
+  describe(:found(found), 10_000, in_whole_meters)
 }
 
 test "counts have commas, and lengths don't" {
@@ -50,6 +52,16 @@ test "in whole meters, those that are unrounded are given in full, and counted" 
     "  A1b at east 0, north -0.000001, altitude 100",
     "  A1b at east 0, north -2, altitude 100.0004",
     "3 photographs are left unrounded, so that the plan passes.",
+    "Climbing alone would take 3 m.",
+  ]
+}
+
+test "warnings follow the count of unrounded photographs, and their names can't add lines" {
+  photo = Photo { name: "A\nb", line: 0, frame: Frame { ..frame_at(0, 0, 0), altitude: meter / 2 } }
+  warnings: List<Warning> = [Warning { name: photo.name, hazard: :low }]
+  expect described(0, [photo], 3, true, warnings).lines()[5..] == [
+    "1 photograph is left unrounded, so that the plan passes.",
+    "Warning: A\u{fffd}b is less than 30 m above the ground.",
     "Climbing alone would take 3 m.",
   ]
 }

@@ -111,11 +111,8 @@ pub fn Terrain.highest_at(self, spot: Point) -> Height? {
     }
   }
 
-  first_row = @northings[1..].partition_point(south => south > spot.north)
-  end_row = @northings[..@rows()].partition_point(north => north >= spot.north)
-  first_column = @eastings[1..].partition_point(east => east < spot.east)
-  end_column = @eastings[..@columns].partition_point(west => west <= spot.east)
-
+  (first_row, end_row) = @rows_at(spot)
+  (first_column, end_column) = @columns_at(spot)
   var highest: Height? = none
   for row in first_row..end_row {
     for column in first_column..end_column {
@@ -124,4 +121,28 @@ pub fn Terrain.highest_at(self, spot: Point) -> Height? {
   }
 
   highest
+}
+
+// Whether the spot is in a hole, or on the edge of one.
+pub fn Terrain.has_hole_at(self, spot: Point) -> Bool {
+  (first_row, end_row) = @rows_at(spot)
+  (first_column, end_column) = @columns_at(spot)
+  any row in first_row..end_row, column in first_column..end_column {
+    @heights[row][column] is none
+  }
+}
+
+// The range of rows that have the spot in them or on their edge. Its end isn't included.
+fn Terrain.rows_at(self, spot: Point) -> (Size, Size) {
+  (
+    @northings[1..].partition_point(south => south > spot.north),
+    @northings[..@rows()].partition_point(north => north >= spot.north),
+  )
+}
+
+fn Terrain.columns_at(self, spot: Point) -> (Size, Size) {
+  (
+    @eastings[1..].partition_point(east => east < spot.east),
+    @eastings[..@columns].partition_point(west => west <= spot.east),
+  )
 }
