@@ -992,3 +992,32 @@ test "a repair warns of a camera off the grid, and one that's rounded down too l
     expect run_command(whole_command) == CommandResult { exit_code: 1, stdout }
   })
 }
+
+test "where the lines stop too soon, the photograph that only just misses is named" with scenarios {
+  stdout = """
+    Plan    Avg ground  Forward   Side  Old checker  Terrain  Thin cells
+    p.json         0 m    60.0%  30.0%  approved     FAIL     1 of 1
+
+    p.json was approved on flat ground, but leaves gaps.
+
+    == p.json needs 2 photographs of each cell ==
+
+    1A
+
+    North is up. Squares are 10 m, and the top left corner is east 0, north 10.
+    . covered   0-9 too few photographs (+ is 10 or more)   ? no height
+    A a gap's worst cell   a the cameras on either side of it
+
+    Gap A: 1 cell, down to 1 photograph at east 5, north 5, height 0 m
+      to the west: A, whose frame is 1 m short
+      to the east: no photograph that misses it
+
+    """
+  plan_json = plan_with(50, "[[0, 0], [10, 0], [10, 10], [0, 10]]", 2, [
+    [photo("N", -1.0, 75.0, 100.0)],
+    [photo("A", -41.0, 5.0, 100.0), photo("B", -1.0, 5.0, 100.0)],
+    [photo("S", -1.0, -65.0, 100.0)],
+  ])
+
+  expect_run(grid_of(["0"]), [plan_json], CommandResult { exit_code: 1, stdout })
+}
