@@ -92,6 +92,23 @@ test "a flight line is never passed over for one beyond it" (seed: u64) {
   }
 }
 
+test "lines that only stop too soon aren't reported as too far apart" (seed: u64) {
+  var rng = random.new(seed)
+  for _ in 0..10 {
+    // Five lines run north. The middle one's last frame is nearer to the cell than any other.
+    (short, between_lines) = (1 + rng.below(9), 55 + rng.below(500))
+    var frames: List<Frame> = [frame_at(0, -20 - short, 100)]
+    for line in -2..=2 {
+      last = if line == 0 { -50 - short } else { rng.below(60) - 40 }
+      for step in 0..3 {
+        frames.push(frame_at(line * between_lines, last - 30 * step, 100))
+      }
+    }
+
+    expect beside(frames) == "p1 south {short}"
+  }
+}
+
 test "leaving out distant frames doesn't change which are named" (seed: u64) {
   var rng = random.new(seed)
   for _ in 0..10 {
@@ -186,12 +203,15 @@ fn right_answers(lacks: [Lack]) -> List<List<Lack>> {
   var answers = List<List<Lack>>()
   for nearest in nearest_of(lacks) {
     own = pairs_from(nearest, lacks)
+    if own.is_empty() {
+      answers.push([nearest])
+      continue
+    }
+
     crosswise = lacks.filter(lack => lack.is_square and lack.is_crosswise(nearest))
     var choices = nearest_of(crosswise).map(start => own + pairs_from(start, crosswise))
     if choices.is_empty() { choices.push(own) }
-    for pairs in choices {
-      if pairs.is_empty() { answers.push([nearest]) } else { answers.append(narrowest_of(pairs)) }
-    }
+    for pairs in choices { answers.append(narrowest_of(pairs)) }
   }
 
   answers
