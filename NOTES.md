@@ -36,7 +36,8 @@
 - A grid's last line needn't end in a newline. A grid with the wrong total, or a height that isn't a
   number, is refused for that and not for how its lines are laid out.
 - The photographs "on either side" of a gap are the one whose frame comes nearest to showing its
-  thinnest cell, and the one that comes nearest from the opposite side.
+  thinnest cell, and the one that comes nearest from the opposite side. If none misses it from there,
+  the nearest is named alone, whatever pairs there are on the other sides.
 - The older checker is legacy/flat_overlap.py, written here from the usual formulas for forward and
   side overlap. The file formats are the ones in README.md.
 - No number in the report is a negative zero.
@@ -59,8 +60,9 @@
   an exception, the table says "no verdict" for it. It rejects a plan with no two photographs on a line.
 - Thin cells that touch, even at a corner, are one gap, but cells with no height make their own. A
   gap's worst cell has the fewest photographs, and of those is the highest.
-- A frame that's off diagonally is on both of the sides where it falls short. Two sides are opposite
-  if they're about 135 degrees apart, or more.
+- A frame that's off diagonally is on both of the sides where it falls short. If it's the nearest, it's
+  named on the one where it falls shorter. Two sides are opposite if they're about 135 degrees apart, or
+  more.
 - If a cell has near misses both along a line and between lines, the narrower pair is named. A pair
   that's crosswise to the nearest frame counts only if both of its frames are squarely beside the cell.
 - Only the first 26 listed gaps get letters. A letter is left off the map if it's beyond the edge, or

@@ -52,15 +52,22 @@ fn is_beyond(frame: Frame, spot: Point, height: Height, limit: Int) -> Bool {
 
 fn narrowest(misses: [Miss]) -> List<Miss> {
   nearest = misses.min_by(miss => miss.shortfall) else return []
+  own = nearest_pair(misses) else return [nearest]
 
   // A gap may lie between neighbors on one line, or between two lines. The narrower one is named.
   // Frames that are off diagonally can't make the second pair: they may be the rest of a line.
   crosswise =
     misses.filter(miss => miss.is_squarely_beside and alignment(miss, nearest).abs() < 0.7)
-  pairs = [nearest_pair(misses), nearest_pair(crosswise)].filter_map(pair => pair)
-  (one, other) = pairs.min_by(((a, b)) => a.shortfall + b.shortfall) else return [nearest]
+  (one, other) = if nearest_pair(crosswise) is some(pair) and total(pair) < total(own) {
+    pair
+  } else {
+    own
+  }
+
   [one, other]
 }
+
+fn total(pair: (Miss, Miss)) -> F64 { pair.0.shortfall + pair.1.shortfall }
 
 // The nearest of them, and the nearest on the side opposite it.
 fn nearest_pair(misses: [Miss]) -> (Miss, Miss)? {
