@@ -1021,3 +1021,39 @@ test "where the lines stop too soon, the photograph that only just misses is nam
 
   expect_run(grid_of(["0"]), [plan_json], CommandResult { exit_code: 1, stdout })
 }
+
+test "a photograph is rounded once its neighbors' rounding lets it be" with scenarios {
+  stdout = """
+    Plan    Avg ground  Forward  Side  Old checker  Terrain  Thin cells
+    p.json         1 m     0.0%     -  rejected     FAIL     13 of 13
+
+    == p.json needs 1 photograph of each cell ==
+
+    0 0 0 0 0 0 0 0 0 0A0 0 0
+
+    North is up. Squares are 5 m, and the top left corner is east 0, north 5.
+    . covered   0-9 too few photographs (+ is 10 or more)   ? no height
+    A a gap's worst cell   a the cameras on either side of it
+
+    Gap A: 13 cells, down to 0 photographs at east 47.5, north 2.5, height 14 m
+      to the east: B, whose frame is 21.2 m short
+      to the west: A, whose frame is 49.6 m short
+
+    == Repair ==
+
+    Climb 0 m and add 3 photographs.
+      Aa at east 12, north 3, altitude 52
+      Ab at east 33, north 3, altitude 50
+      Ac at east 53, north 3, altitude 49
+    Climbing alone would take more than 100 m.
+    Wrote out.json.
+
+    """
+  line = [photo("A", -9.5, 3.0, 53.6), photo("B", 74.5, 3.0, 47.2)]
+  plan_json = plan_with(25, "[[0, 0], [65, 0], [65, 5], [0, 5]]", 1, [line])
+  with_survey(["0"], plan_json, () => {
+    write_file("t.asc", grid_of(["0 0 0 0 0 0 0 0 0 14 0 0 0"]).replace("size 10", "size 5"))
+    expect run_command(whole_command) == CommandResult { exit_code: 1, stdout }
+    expect run_command("t.asc out.json").exit_code == 0
+  })
+}
