@@ -1,6 +1,6 @@
 import random
-import ./frame { Frame }
-import ./geometry { Point, meter }
+import ./frame { Camera, Frame }
+import ./geometry { Coordinate, Height, Point, meter }
 import ./samples { frame_at, plan_of, terrain_of }
 
 fn outcome(terrain: Terrain, plan: Plan, limit: Climb, in_whole_meters: Bool = false) -> Outcome {
@@ -205,9 +205,12 @@ fn model_nearest(exact: Repair) -> Plan {
   flight
 }
 
-fn model_rounded(terrain: Terrain, exact: Repair) -> Plan {
-  nearest_passes = Survey.of(terrain, model_nearest(exact)).passes() catch _ { false }
-  if nearest_passes { return model_nearest(exact) }
+fn is_accepted_and_passes(terrain: Terrain, flight: Plan) -> Bool {
+  Survey.of(terrain, flight).passes() catch _ { false }
+}
+
+fn model_first_round(terrain: Terrain, exact: Repair) -> Plan {
+  if is_accepted_and_passes(terrain, model_nearest(exact)) { return model_nearest(exact) }
 
   var flight = copy exact.plan
   for i, photo in exact.plan.photos {
@@ -221,8 +224,69 @@ fn model_rounded(terrain: Terrain, exact: Repair) -> Plan {
   flight
 }
 
+// The positions in the plan's list of the added photographs that have decimals.
+fn unrounded(flight: Plan, added: [Photo]) -> List<Int> {
+  List.filled_by(flight.photos.size, i => i).filter(i => {
+    added.any(each => each.name == flight.photos[i].name)
+      and numbers(flight.photos[i].frame).any(number => number % meter != 0)
+  })
+}
+
+// The first unrounded photograph that has whole meters at which the plan passes, and the closest.
+fn model_move(terrain: Terrain, flight: Plan, added: [Photo]) -> (Int, Frame)? {
+  for i in unrounded(flight, added) {
+    var tried = copy flight
+    for frame in model_positions(flight.photos[i].frame) {
+      tried.photos[i].frame = frame
+      if is_accepted_and_passes(terrain, tried) { return (i, frame) }
+    }
+  }
+
+  none
+}
+
+// Also returns which photographs were moved after the first round, in the order that they were.
+fn model_rounds(terrain: Terrain, exact: Repair) -> (Plan, List<Int>) {
+  var flight = model_first_round(terrain, exact), moved = List<Int>()
+  while model_move(terrain, flight, exact.added) is some((i, frame)) {
+    flight.photos[i].frame = frame
+    moved.push(i)
+  }
+
+  (flight, moved)
+}
+
+fn model_rounded(terrain: Terrain, exact: Repair) -> Plan { model_rounds(terrain, exact).0 }
+
+// It's level, and 30 m long. Few of its cells' edges are at whole meters.
+fn fine_strip() -> Terrain {
+  eastings = List.filled_by(101, i => Coordinate(i * 3 * meter / 10))
+  Terrain.of(eastings, [meter, 0], [List.filled(100, Height.of(0))]) else panic("the sizes fit")
+}
+
+// Three lines along the strip. Each frame is about 2 m long, so a repair has little to spare, and
+// a meter's climb hardly makes up for a move.
+fn tight_survey(seed: u64) -> (Terrain, Plan) {
+  var rng = random.new(seed), photos = List<Photo>()
+  for line in 0..3 {
+    for stop in -1..5 {
+      frame = Frame {
+        ..frame_at(0, 0, 0, heading: 90),
+        camera: Camera { focal_length: 40_000, sensor_along: 2000, sensor_across: 40_000 },
+        position: Point { east: 8 * stop * meter + rng.below(2 * meter), north: rng.below(meter) },
+        altitude: 40 * meter + rng.below(10 * meter),
+      }
+
+      photos.push(Photo { name: "{line}:{stop}", line, frame })
+    }
+  }
+
+  terrain = fine_strip()
+  (terrain, Plan { ..plan_of(terrain.extent(), 1 + rng.below(2), []), photos })
+}
+
 test "agrees with the slow model in whole meters, and still passes" (seed: u64) {
-  (terrain, plan) = rough_survey(seed)
+  (terrain, plan) = if each(true, false) { rough_survey(seed) } else { tight_survey(seed) }
   var expected = outcome(terrain, plan, 60)
   if expected is :found(exact) {
     flight = model_rounded(terrain, exact)
@@ -235,6 +299,12 @@ test "agrees with the slow model in whole meters, and still passes" (seed: u64) 
   expect outcome(terrain, plan, 60, in_whole_meters: true) == expected
 }
 
+test "a photograph is left unrounded only if no whole meters would do for it" (seed: u64) {
+  (terrain, plan) = tight_survey(seed)
+  :found(repair) = outcome(terrain, plan, 60, in_whole_meters: true) else panic("there's a repair")
+  expect model_move(terrain, repair.plan, repair.added) is none
+}
+
 test "the drawn surveys include repairs that the nearest meters would spoil" {
   spoiled = List.filled_by(200, seed => rough_survey(u64(seed))).count(((terrain, plan)) => {
     outcome(terrain, plan, 60) is :found(exact)
@@ -242,4 +312,17 @@ test "the drawn surveys include repairs that the nearest meters would spoil" {
   })
 
   expect 10 <= spoiled <= 50
+}
+
+test "the tight surveys include moves that free an earlier photograph, and ones that stay stuck" {
+  var going_back = 0, stuck = 0
+  for seed in 0..50 {
+    (terrain, plan) = tight_survey(u64(seed))
+    :found(exact) = outcome(terrain, plan, 60) else panic("there's a repair")
+    (flight, moved) = model_rounds(terrain, exact)
+    going_back += Int(not moved.is_sorted())
+    stuck += Int(not unrounded(flight, exact.added).is_empty())
+  }
+
+  expect going_back >= 5 and stuck >= 5
 }
