@@ -1,10 +1,7 @@
 # Notes
 
 ## Open questions about the spec
-- What should `--whole-meters` do when the nearest meters would leave a cell thin, or put a camera in
-  the ground? Its ticket asks for the nearest, but rule 9 forbids writing that plan. For now rule 9
-  wins: a photograph goes to other whole meters, or as a last resort isn't rounded (see the last two
-  rules below). The owner might prefer no repair to one with decimals.
+None.
 
 ## Rules that must always hold
 1. A cell's count is the number of listed photographs whose frames contain it.
@@ -22,6 +19,7 @@
 12. With `--whole-meters`, an added photograph is never more than a meter from its place in east, north
     or altitude.
 13. No added photograph is over unknown ground, or less than 30 m above the ground, without a warning.
+14. A photograph is left unrounded only if no whole meters would do for it in the written plan.
 
 ## Other rules
 - A frame contains a cell only when the whole cell is in it, taken as a level square at the cell's
@@ -85,5 +83,9 @@
   passes. Otherwise they're moved one at a time, in the plan's order. Each goes to the closest position
   in whole meters, within rule 12, that's above the ground and loses no cell that would then be thin.
   A cell that a photograph only gains by moving isn't counted. Ties go east, then north, then up.
-- A photograph with no such position stays at its place. The report gives it to a micrometer, as OUT
-  does, and a line after the list says how many are left unrounded.
+- Then the first unrounded photograph that has whole meters, within rule 12, at which the plan as it
+  stands is accepted and passes, goes to the closest of them, with the same ties. That's repeated until
+  there's none. One that's been rounded isn't moved again.
+- A photograph that's still unrounded stays at its place, since a passing repair with decimals is better
+  than none. The report gives it to a micrometer, as OUT does, and a line after the list, before any
+  warnings, says how many are left unrounded.

@@ -122,7 +122,8 @@ changes nothing.
 
 The new plan still has to pass. If the nearest meters would leave a cell thin, or put a camera in the
 ground, a photograph goes to other whole meters, at most a meter from its place in each of the three. So
-an altitude of 100.4 may become 101. If none of those will do, it keeps its decimals, and the report says:
+an altitude of 100.4 may become 101. If none of those will do, with the others where the new plan has them,
+it keeps its decimals, and the report says:
 
     1 photograph is left unrounded, so that the plan passes.
 

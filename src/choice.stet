@@ -44,7 +44,7 @@ pub fn cells_in_each(thin: [Thin], places: [Place]) -> List<List<Size>> {
   cells_in
 }
 
-fn positions(size: Size) -> List<Size> { List.filled_by(size, i => Size(i)) }
+pub fn positions(size: Size) -> List<Size> { List.filled_by(size, i => Size(i)) }
 
 // Adds each of `cells` to the list for each of `candidates` whose frame contains it. Those are
 // positions in `thin` and in `places`.

@@ -1,6 +1,6 @@
 // Moves a repair's added photographs to whole meters. A repair has little to spare, so the nearest
 // meters can take a cell out of a frame, or a camera into the ground.
-import ./choice { cells_in_each }
+import ./choice { cells_in_each, positions }
 import ./clearance { is_buried, is_clear }
 import ./frame { Frame }
 import ./geometry { Point, max_coordinate, max_height, meter }
@@ -39,7 +39,8 @@ pub fn to_whole_meters(
     return chosen.map(place => moved(place, nearest(place.photo.frame)))
   }
 
-  round_in_turn(terrain, find_thin(patches, originals, needed), chosen)
+  thin = find_thin(patches, originals, needed)
+  round_the_rest(terrain, thin, round_in_turn(terrain, thin, chosen))
 }
 
 spec fn may_replace(rounded: Place, place: Place, terrain: Terrain) -> Bool {
@@ -68,7 +69,8 @@ pub fn is_whole(frame: Frame) -> Bool {
     and frame.altitude % meter == 0
 }
 
-// A place stays where it is if no position in whole meters will do.
+// Gives each place one turn, and doesn't count the cells that others gain by moving. A place stays
+// where it is if every position in whole meters would then lose a cell.
 fn round_in_turn(terrain: Terrain, thin: [Thin], chosen: [Place]) -> List<Place> {
   proved require every place in chosen { not is_buried(place.photo.frame, terrain) }
 
@@ -76,14 +78,7 @@ fn round_in_turn(terrain: Terrain, thin: [Thin], chosen: [Place]) -> List<Place>
   claim every i in 0..chosen.size { may_replace(result[i], chosen[i], terrain) }
 
   cells_in = cells_in_each(thin, chosen)
-
-  // How many photographs each cell can afford to lose.
-  var spare = thin.map(cell => -cell.lacks)
-  for cells in cells_in {
-    for cell in cells { spare[cell] += 1 }
-  }
-
-  var rounded = List<Place>()
+  var spare = spare_photos(thin, cells_in), rounded = List<Place>()
   for at, place in chosen {
     to_keep = cells_in[at].filter(cell => spare[cell] == 0)
     frame = whole_frames_near(place.photo.frame).first_where(each => {
@@ -98,6 +93,70 @@ fn round_in_turn(terrain: Terrain, thin: [Thin], chosen: [Place]) -> List<Place>
   }
 
   rounded
+}
+
+// A position in whole meters, above the ground, for the photograph that's `at` in a list.
+data Move { at: Size, frame: Frame }
+
+// Makes the first move that leaves no cell thin, again and again, until there's none.
+fn round_the_rest(terrain: Terrain, thin: [Thin], places: [Place]) -> List<Place> {
+  moves = moves_for(terrain, places)
+  if moves.is_empty() { return copy places }
+
+  cells_before = cells_in_each(thin, places)
+  cells_after = cells_in_each(thin, moves.map(move => moved(places[move.at], move.frame)))
+  var spare = spare_photos(thin, cells_before), rounded = copy places
+
+  // A move that would leave a cell thin waits on that cell, until another move puts it in a frame.
+  // Trying them all again after each move would take too long.
+  var to_try = Heap.of(positions(moves.size), is_earlier), waiting = Map<Size, List<Size>>()
+  while to_try.pop(is_earlier) is some(next) {
+    move = moves[next]
+    if is_whole(rounded[move.at].photo.frame) { continue }
+
+    needed_cell = cells_before[move.at].first_where(cell => {
+      spare[cell] == 0 and not thin[cell].patch.is_in(move.frame)
+    })
+
+    if needed_cell is some(cell) {
+      waiting.get_or_insert(cell, []).push(next)
+      continue
+    }
+
+    rounded[move.at] = moved(places[move.at], move.frame)
+    for cell in cells_before[move.at] { spare[cell] -= 1 }
+    for cell in cells_after[next] {
+      spare[cell] += 1
+      for freed in waiting.swap_remove(cell) else [] { to_try.push(freed, is_earlier) }
+    }
+  }
+
+  rounded
+}
+
+fn is_earlier(a: Size, b: Size) -> Bool { a < b }
+
+// Those of the unrounded photographs, in the plan's order, and each one's closest first.
+fn moves_for(terrain: Terrain, places: [Place]) -> List<Move> {
+  var moves = List<Move>()
+  for at, place in places {
+    if is_whole(place.photo.frame) { continue }
+    for frame in whole_frames_near(place.photo.frame) {
+      if is_clear(frame, terrain) { moves.push(Move { at, frame }) }
+    }
+  }
+
+  moves
+}
+
+// How many photographs each cell can afford to lose, given the cells in each added one.
+fn spare_photos(thin: [Thin], cells_in: [List<Size>]) -> List<Int> {
+  var spare = thin.map(cell => -cell.lacks)
+  for cells in cells_in {
+    for cell in cells { spare[cell] += 1 }
+  }
+
+  spare
 }
 
 fn moved(place: Place, frame: Frame) -> Place {
