@@ -1,11 +1,12 @@
 #!/usr/bin/env python3
 """Repairs surveys of 360,000 cells and 12,000 photographs, of which 12,000 cells or more are thin.
 
-Python's own JSON reader checks what's kept, with and without --whole-meters, and the program checks
-that the new plan passes. The argument is the number of cells on a side.
+Python's own JSON reader checks what's kept and warned of, with and without --whole-meters, and the
+program checks that the new plan passes. The argument is the number of cells on a side.
 """
 
 import json
+import math
 import os
 import random
 import re
@@ -36,7 +37,20 @@ def expect_kept(climb, added):
     assert repaired == expected
 
 
-def expect_rounded(exact_report, added, unrounded, exact_seconds):
+def warnings_for(name, added, heights):
+    """The lines that the report should have about the plan in this file."""
+    warnings = []
+    for photo in (photo for line in load(name)["lines"] for photo in line["photos"] if photo["name"] in added):
+        x, y = Decimal(photo["east"] - WEST) / 2, CELLS - Decimal(photo["north"] - SOUTH) / 2
+        rows, columns = ({math.floor(at), math.ceil(at) - 1} - {-1, CELLS} for at in (y, x))
+        if not (0 <= x <= CELLS and 0 <= y <= CELLS):
+            warnings.append(f"Warning: {photo['name']} is over ground of unknown height.")
+        elif photo["altitude"] - max(Decimal(str(heights[row][column])) for row in rows for column in columns) < 30:
+            warnings.append(f"Warning: {photo['name']} is less than 30 m above the ground.")
+    return warnings
+
+
+def expect_rounded(exact_report, heights, added, unrounded, exact_seconds):
     """Writes whole.json, and compares it with out.json. Returns how many were rounded the other way."""
     started = processor_seconds()
     result = run("--repair", "whole.json", "--max-climb", "10000", "--whole-meters")
@@ -59,8 +73,9 @@ def expect_rounded(exact_report, added, unrounded, exact_seconds):
     assert with_decimals == unrounded, with_decimals
     if unrounded:
         listed.append(f"{unrounded} photographs are left unrounded, so that the plan passes.")
+    listed += warnings_for("whole.json", added, heights)
 
-    lines = exact_report.splitlines()
+    lines = [line for line in exact_report.splitlines() if not line.startswith("Warning: ")]
     assert result.returncode == 1
     assert result.stdout.splitlines() == lines[: -2 - len(added)] + listed + [lines[-2], "Wrote whole.json."]
     print(f"  In whole meters it took {seconds:.1f} s, and {not_nearest} were rounded the other way")
@@ -107,9 +122,10 @@ def repair(name, peak, required, north_of=0, unrounded=0):
         assert not os.path.exists("out.json")
         return None
 
-    climb, added = int(first.split()[1]), dict.fromkeys(line.split()[0] for line in rest[:-2])
+    climb, added = int(first.split()[1]), dict.fromkeys(line.split()[0] for line in rest if line.startswith("  "))
     expect_kept(climb, added)
-    not_nearest = expect_rounded(result.stdout, added, unrounded, seconds)
+    assert rest[len(added) : -2] == warnings_for("out.json", added, heights), name
+    not_nearest = expect_rounded(result.stdout, heights, added, unrounded, seconds)
     for written in ("out.json", "whole.json"):
         os.replace(written, "plan.json")
         # From high up, every frame has most of the cells, and a whole survey takes too long for a test.
