@@ -45,8 +45,33 @@ pub table Hazard | wording: Str {
 
 pub data Warning { name: Text, hazard: Hazard }
 
+pub spec fn Hazard.applies(self, frame: Frame, terrain: Terrain) -> Bool {
+  (self is :unknown_ground and not terrain.extent().has(frame.position))
+    or any row in 0..terrain.rows(), column in 0..terrain.columns {
+      cell = terrain.cell(row, column)
+      cell.area.has(frame.position) and match self {
+        :unknown_ground => cell.height is none
+        :low => cell.height is some(ground) and frame.altitude < ground + 30 * meter
+      }
+    }
+}
+
+// Whether each hazard of each photograph has its warning, and every warning is true.
+pub spec fn are_warnings_for(warnings: [Warning], photos: [Photo], terrain: Terrain) -> Bool {
+  (every photo in photos, hazard: Hazard {
+    if hazard.applies(photo.frame, terrain) { warnings.has(Warning { name: photo.name, hazard }) }
+  })
+    and every warning in warnings {
+      photos.any(
+        photo => photo.name == warning.name and warning.hazard.applies(photo.frame, terrain)
+      )
+    }
+}
+
 // They're in the order of the photographs.
 pub fn find_warnings(terrain: Terrain, photos: [Photo]) -> List<Warning> {
+  claim are_warnings_for(result, photos, terrain)
+
   var warnings = List<Warning>()
   for photo in photos {
     spot = photo.frame.position

@@ -2,7 +2,7 @@
 part proofs/repair
 
 import ./choice
-import ./clearance { Warning, find_warnings, is_buried, is_clear }
+import ./clearance { Warning, are_warnings_for, find_warnings, is_buried, is_clear }
 import ./climbs { Climb, after, covers, has_room, higher_is_no_worse, raised, views }
 import ./frame { Frame }
 import ./geometry { Cell, meter }
@@ -65,6 +65,13 @@ pub fn find(
             is_raised(each, place.photo, repair.climb)
           }
         })
+    }
+  }
+
+  // **No added photograph is over unknown ground, or less than 30 m up, without a warning.**
+  claim if result is :found(repair) {
+    are_warnings_for(repair.warnings, repair.added, terrain) and every each in repair.plan.photos {
+      repair.added.has(each) or plan.photos.any(photo => is_raised(each, photo, repair.climb))
     }
   }
 

@@ -100,6 +100,12 @@ data Move { at: Size, frame: Frame }
 
 // Makes the first move that leaves no cell thin, again and again, until there's none.
 fn round_the_rest(terrain: Terrain, thin: [Thin], places: [Place]) -> List<Place> {
+  claim result.size == places.size
+  claim every i in 0..places.size {
+    result[i] == places[i]
+      or not is_whole(places[i].photo.frame) and may_replace(result[i], places[i], terrain)
+  }
+
   moves = moves_for(terrain, places)
   if moves.is_empty() { return copy places }
 
@@ -138,6 +144,12 @@ fn is_earlier(a: Size, b: Size) -> Bool { a < b }
 
 // Those of the unrounded photographs, in the plan's order, and each one's closest first.
 fn moves_for(terrain: Terrain, places: [Place]) -> List<Move> {
+  claim every move in result {
+    move.at < places.size
+      and not is_whole(places[move.at].photo.frame)
+      and may_replace(moved(places[move.at], move.frame), places[move.at], terrain)
+  }
+
   var moves = List<Move>()
   for at, place in places {
     if is_whole(place.photo.frame) { continue }

@@ -125,6 +125,10 @@ pub fn Terrain.highest_at(self, spot: Point) -> Height? {
 
 // Whether the spot is in a hole, or on the edge of one.
 pub fn Terrain.has_hole_at(self, spot: Point) -> Bool {
+  claim result == any row in 0..@rows(), column in 0..@columns {
+    @cell(row, column).area.has(spot) and @cell(row, column).height is none
+  }
+
   (first_row, end_row) = @rows_at(spot)
   (first_column, end_column) = @columns_at(spot)
   any row in first_row..end_row, column in first_column..end_column {
