@@ -1,4 +1,5 @@
 // Chooses which places get a photograph.
+import ./frame { Frame }
 import ./patches { Bounds, Thin, is_worth_splitting }
 import ./places { Place }
 
@@ -39,12 +40,21 @@ pub fn choose(thin: [Thin], places: [Place]) -> List<Place> {
 
 // For each place, the positions in `thin` of the cells that its frame contains.
 pub fn cells_in_each(thin: [Thin], places: [Place]) -> List<List<Size>> {
+  claim result.size == places.size
+  claim every p in 0..places.size, c in 0..thin.size {
+    result[p].count_of(c) == Int(thin[c].patch.is_in(places[p].photo.frame))
+  }
+
   var cells_in = List.filled(places.size, List<Size>())
   list_cells(edit cells_in, thin, places, positions(thin.size), positions(places.size))
   cells_in
 }
 
-pub fn positions(size: Size) -> List<Size> { List.filled_by(size, i => Size(i)) }
+pub fn positions(size: Size) -> List<Size> {
+  claim every i: Size { result.count_of(i) == Int(i < size) }
+
+  List.filled_by(size, i => Size(i))
+}
 
 // Adds each of `cells` to the list for each of `candidates` whose frame contains it. Those are
 // positions in `thin` and in `places`.
@@ -55,6 +65,15 @@ fn list_cells(
   cells: [Size],
   candidates: [Size],
 ) {
+  proved require cells_in.size == places.size
+
+  claim cells_in.size == places.size
+  claim every p in 0..places.size, c in 0..thin.size {
+    added = cells_in[p].count_of(c) - (old cells_in)[p].count_of(c)
+    is_in = thin[c].patch.is_in(places[p].photo.frame)
+    added == if is_in { candidates.count_of(p) * cells.count_of(c) } else { 0 }
+  }
+
   if cells.is_empty() { return }
 
   bounds = Bounds.of(cells.map(cell => thin[cell].patch))
@@ -67,9 +86,25 @@ fn list_cells(
     return
   }
 
-  for place in near {
-    for cell in cells {
-      if thin[cell].patch.is_in(places[place].photo.frame) { cells_in[place].push(cell) }
+  for at, place in near {
+    invariant cells_in.size == places.size
+    invariant every p in 0..places.size, c in 0..thin.size {
+      added = cells_in[p].count_of(c) - (old cells_in)[p].count_of(c)
+      is_in = thin[c].patch.is_in(places[p].photo.frame)
+      added == if is_in { near[..at].count_of(p) * cells.count_of(c) } else { 0 }
     }
+
+    add_cells(edit cells_in[place], thin, places[place].photo.frame, cells)
+  }
+}
+
+fn add_cells(edit list: List<Size>, thin: [Thin], frame: Frame, cells: [Size]) {
+  claim every c in 0..thin.size {
+    list.count_of(c)
+      == (old list).count_of(c) + if thin[c].patch.is_in(frame) { cells.count_of(c) } else { 0 }
+  }
+
+  for cell in cells {
+    if thin[cell].patch.is_in(frame) { list.push(cell) }
   }
 }

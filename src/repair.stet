@@ -9,7 +9,7 @@ import ./geometry { Cell, meter }
 import ./patches { Patch, find_thin }
 import ./places { Place }
 import ./plan { Photo, Plan }
-import ./rounding { is_within_a_meter, to_whole_meters }
+import ./rounding { are_stuck, is_a_move, is_within_a_meter, to_whole_meters, views_after }
 import ./survey { Survey, is_accepted, is_covered }
 import ./terrain { Terrain }
 
@@ -75,6 +75,11 @@ pub fn find(
     }
   }
 
+  // **A photograph is left unrounded only if no whole meters would do for it in the new plan.**
+  claim if in_whole_meters and result is :found(repair) {
+    none_can_be_rounded(repair.added, terrain, repair.plan)
+  }
+
   // **The climb is the least that would pass with every usable place,** and there's a repair if any
   // within the limit would.
   claim if result is :found(repair) {
@@ -94,6 +99,7 @@ pub fn find(
   if in_whole_meters {
     originals = plan.photos.map(photo => raised(photo.frame, climb))
     chosen = to_whole_meters(terrain, thin, originals, plan.required_photos, chosen)
+    proof thin_patches_are_gaps(terrain, plan, thin, climb, originals, chosen)
   }
 
   added = chosen.map(place => place.photo)
@@ -110,6 +116,22 @@ spec fn is_raised(photo: Photo, original: Photo, climb: Int) -> Bool {
   photo.frame.altitude == original.frame.altitude + climb * meter
     and original
       == Photo { ..photo, frame: Frame { ..photo.frame, altitude: original.frame.altitude } }
+}
+
+spec fn none_can_be_rounded(added: [Photo], terrain: Terrain, plan: Plan) -> Bool {
+  every photo in added, frame: Frame {
+    if is_a_move(photo.frame, frame, terrain) { leaves_a_gap(terrain, plan, photo.frame, frame) }
+  }
+}
+
+// Whether the plan would fail, if one of its photographs went from one frame to the other.
+spec fn leaves_a_gap(terrain: Terrain, plan: Plan, from: Frame, to: Frame) -> Bool {
+  any row in 0..terrain.rows(), column in 0..terrain.columns {
+    cell = terrain.cell(row, column)
+    now = plan.photos.count(photo => photo.frame.contains(cell))
+    plan.boundary.includes(cell.area)
+      and now - Int(from.contains(cell)) + Int(to.contains(cell)) < plan.required_photos
+  }
 }
 
 // Whether this is the least climb within the limit at which the plan would pass, with those of the
@@ -182,6 +204,7 @@ fn repaired(terrain: Terrain, plan: Plan, thin: [Patch], chosen: [Place], climb:
 
   claim result == Plan { ..plan, photos: merged(plan.photos, climb, chosen) }
   claim is_accepted(terrain, result) and is_covered(terrain, result)
+  claim has_no_more_views(result.photos, plan.photos, climb, chosen)
 
   flight = Plan { ..plan, photos: merged(plan.photos, climb, chosen) }
 
@@ -244,10 +267,18 @@ fn merged(photos: [Photo], climb: Climb, chosen: [Place]) -> List<Photo> {
       >= photos.count(photo => after(photo.frame, climb).contains(cell))
   }
 
+  claim has_no_more_views(result, photos, climb, chosen)
+
   var all = List<Photo>(), next = 0
   for at, photo in photos {
+    invariant 0 <= next <= chosen.size
+      and has_no_more_views(all, photos[..at], climb, chosen[..next])
+
     all.push(raised_photo(photo, climb))
     while next < chosen.size and chosen[next].after == at {
+      invariant 0 <= next <= chosen.size
+        and has_no_more_views(all, photos[..at + 1], climb, chosen[..next])
+
       all.push(chosen[next].photo)
       next += 1
     }

@@ -1,9 +1,10 @@
 // Moves a repair's added photographs to whole meters. A repair has little to spare, so the nearest
 // meters can take a cell out of a frame, or a camera into the ground.
-import ./choice { cells_in_each, positions }
+import ./choice { cells_in_each }
 import ./clearance { is_buried, is_clear }
 import ./frame { Frame }
 import ./geometry { Point, max_coordinate, max_height, meter }
+import ./move_queue { Queue }
 import ./patches { Patch, Thin, find_thin }
 import ./places { Place }
 import ./plan { Photo }
@@ -33,6 +34,9 @@ pub fn to_whole_meters(
     result.map(place => place.photo.frame) == at_nearest
   }
 
+  // **One is left unrounded only if no whole meters would do,** with the rest where they end up.
+  claim are_stuck(result, terrain, patches, originals, needed)
+
   rounded = chosen.map(place => nearest(place.photo.frame))
   if rounded.all(frame => is_clear(frame, terrain))
       and find_thin(patches, originals + rounded, needed).is_empty() {
@@ -61,6 +65,42 @@ spec fn is_near(here: Frame, there: Frame, climb: Int) -> Bool {
     and (here.position.east - there.position.east).abs() <= meter
     and (here.position.north - there.position.north).abs() <= meter
     and (here.altitude - (there.altitude + climb * meter)).abs() <= meter
+}
+
+spec fn is_whole_near(here: Frame, there: Frame) -> Bool {
+  is_whole(here) and is_near(here, there, 0)
+}
+
+// Whether an unrounded photograph could go to `to`, if coverage didn't matter.
+pub spec fn is_a_move(from: Frame, to: Frame, terrain: Terrain) -> Bool {
+  not is_whole(from) and is_whole_near(to, from) and not is_buried(to, terrain)
+}
+
+// Whether each such move of each of the places would leave a patch thin.
+pub spec fn are_stuck(
+  places: [Place],
+  terrain: Terrain,
+  patches: [Patch],
+  originals: [Frame],
+  needed: Int,
+) -> Bool {
+  every place in places, frame: Frame {
+    if is_a_move(place.photo.frame, frame, terrain) {
+      any patch in patches {
+        originals.count(each => patch.is_in(each)) + views_after(places, place, frame, patch)
+          < needed
+      }
+    }
+  }
+}
+
+spec fn views(places: [Place], patch: Patch) -> Int {
+  places.count(place => patch.is_in(place.photo.frame))
+}
+
+// How many would contain the patch, if `one` of them went to `frame`.
+pub spec fn views_after(places: [Place], one: Place, frame: Frame, patch: Patch) -> Int {
+  views(places, patch) - Int(patch.is_in(one.photo.frame)) + Int(patch.is_in(frame))
 }
 
 pub fn is_whole(frame: Frame) -> Bool {
@@ -100,10 +140,11 @@ data Move { at: Size, frame: Frame }
 
 // Makes the first move that leaves no cell thin, again and again, until there's none.
 fn round_the_rest(terrain: Terrain, thin: [Thin], places: [Place]) -> List<Place> {
-  claim result.size == places.size
-  claim every i in 0..places.size {
-    result[i] == places[i]
-      or not is_whole(places[i].photo.frame) and may_replace(result[i], places[i], terrain)
+  claim are_rounded_from(result, places, terrain)
+  claim every place in result, frame: Frame {
+    if is_a_move(place.photo.frame, frame, terrain) {
+      any cell in thin { views_after(result, place, frame, cell.patch) < cell.lacks }
+    }
   }
 
   moves = moves_for(terrain, places)
@@ -112,11 +153,25 @@ fn round_the_rest(terrain: Terrain, thin: [Thin], places: [Place]) -> List<Place
   cells_before = cells_in_each(thin, places)
   cells_after = cells_in_each(thin, moves.map(move => moved(places[move.at], move.frame)))
   var spare = spare_photos(thin, cells_before), rounded = copy places
+  var queue = Queue.of(moves.size)
+  while queue.pop() is some(next) {
+    invariant spare.size == thin.size and are_rounded_from(rounded, places, terrain)
+    invariant every c in 0..thin.size { spare[c] == views(rounded, thin[c].patch) - thin[c].lacks }
 
-  // A move that would leave a cell thin waits on that cell, until another move puts it in a frame.
-  // Trying them all again after each move would take too long.
-  var to_try = Heap.of(positions(moves.size), is_earlier), waiting = Map<Size, List<Size>>()
-  while to_try.pop(is_earlier) is some(next) {
+    // No move is forgotten, and one that's waiting would still leave its cell thin.
+    invariant every m in 0..moves.size {
+      is_whole(rounded[moves[m].at].photo.frame) or queue.has(m)
+    }
+
+    invariant every m in 0..moves.size, c: Size {
+      if queue.is_waiting(m, c) {
+        c < thin.size
+          and spare[c] <= 0
+          and thin[c].patch.is_in(places[moves[m].at].photo.frame)
+          and not thin[c].patch.is_in(moves[m].frame)
+      }
+    }
+
     move = moves[next]
     if is_whole(rounded[move.at].photo.frame) { continue }
 
@@ -125,37 +180,64 @@ fn round_the_rest(terrain: Terrain, thin: [Thin], places: [Place]) -> List<Place
     })
 
     if needed_cell is some(cell) {
-      waiting.get_or_insert(cell, []).push(next)
+      proof count_of_positive(cells_before[move.at], cell)
+      prove cell < thin.size and thin[cell].patch.is_in(places[move.at].photo.frame)
+      queue.wait(next, cell)
       continue
     }
 
     rounded[move.at] = moved(places[move.at], move.frame)
-    for cell in cells_before[move.at] { spare[cell] -= 1 }
-    for cell in cells_after[next] {
-      spare[cell] += 1
-      for freed in waiting.swap_remove(cell) else [] { to_try.push(freed, is_earlier) }
+    prove is_whole(rounded[move.at].photo.frame)
+    prove every m in 0..moves.size { is_whole(rounded[moves[m].at].photo.frame) or queue.has(m) }
+    spec had = spare
+    add_to(edit spare, cells_before[move.at], -1)
+    add_to(edit spare, cells_after[next], 1)
+    prove every c in 0..thin.size { cells_after[next].has(c) or spare[c] <= had[c] } by {
+      count_of_positive(cells_after[next], c)
+    }
+
+    queue.wake(cells_after[next])
+  }
+
+  // Each move that's left is waiting on a cell that it would leave thin.
+  prove every m in 0..moves.size {
+    place = rounded[moves[m].at]
+    is_whole(place.photo.frame) or any cell in thin {
+      views_after(rounded, place, moves[m].frame, cell.patch) < cell.lacks
     }
   }
 
   rounded
 }
 
-fn is_earlier(a: Size, b: Size) -> Bool { a < b }
+spec fn are_rounded_from(rounded: [Place], places: [Place], terrain: Terrain) -> Bool {
+  rounded.size == places.size and every i in 0..places.size {
+    rounded[i] == places[i]
+      or not is_whole(places[i].photo.frame)
+        and is_whole(rounded[i].photo.frame)
+        and may_replace(rounded[i], places[i], terrain)
+  }
+}
 
 // Those of the unrounded photographs, in the plan's order, and each one's closest first.
 fn moves_for(terrain: Terrain, places: [Place]) -> List<Move> {
   claim every move in result {
-    move.at < places.size
-      and not is_whole(places[move.at].photo.frame)
-      and may_replace(moved(places[move.at], move.frame), places[move.at], terrain)
+    move.at < places.size and is_a_move(places[move.at].photo.frame, move.frame, terrain)
+  }
+
+  claim every at in 0..places.size, frame: Frame {
+    if is_a_move(places[at].photo.frame, frame, terrain) { result.has(Move { at, frame }) }
   }
 
   var moves = List<Move>()
   for at, place in places {
-    if is_whole(place.photo.frame) { continue }
-    for frame in whole_frames_near(place.photo.frame) {
-      if is_clear(frame, terrain) { moves.push(Move { at, frame }) }
+    invariant every i in 0..at, frame: Frame {
+      if is_a_move(places[i].photo.frame, frame, terrain) { moves.has(Move { at: i, frame }) }
     }
+
+    if is_whole(place.photo.frame) { continue }
+    clear = whole_frames_near(place.photo.frame).filter(frame => is_clear(frame, terrain))
+    moves.append(clear.map(frame => Move { at, frame }))
   }
 
   moves
@@ -163,12 +245,21 @@ fn moves_for(terrain: Terrain, places: [Place]) -> List<Move> {
 
 // How many photographs each cell can afford to lose, given the cells in each added one.
 fn spare_photos(thin: [Thin], cells_in: [List<Size>]) -> List<Int> {
-  var spare = thin.map(cell => -cell.lacks)
-  for cells in cells_in {
-    for cell in cells { spare[cell] += 1 }
+  claim result.size == thin.size
+  claim every c in 0..thin.size {
+    result[c] == cells_in.sum(cells => cells.count_of(c)) - thin[c].lacks
   }
 
+  var spare = thin.map(cell => -cell.lacks)
+  for cells in cells_in { add_to(edit spare, cells, 1) }
   spare
+}
+
+fn add_to(edit spare: List<Int>, cells: [Size], change: Int) {
+  claim spare.size == (old spare).size
+  claim every c in 0..spare.size { spare[c] == (old spare)[c] + change * cells.count_of(c) }
+
+  for cell in cells { spare[cell] += change }
 }
 
 fn moved(place: Place, frame: Frame) -> Place {
@@ -197,14 +288,33 @@ fn nearest_meter(length: Int) -> Int { (length + meter / 2).floor_div(meter) * m
 
 // The closest come first. On a tie, it's the farthest east, then north, then up.
 fn whole_frames_near(frame: Frame) -> List<Frame> {
-  claim every each in result { is_whole(each) and is_near(each, frame, 0) }
+  claim every each in result { is_whole_near(each, frame) }
+  claim every each: Frame {
+    if is_whole_near(each, frame) { result.has(each) }
+  }
 
+  easts = whole_meters_near(frame.position.east, max_coordinate)
+  norths = whole_meters_near(frame.position.north, max_coordinate)
+  altitudes = whole_meters_near(frame.altitude, max_height)
   var near = List<Frame>()
-  for east in whole_meters_near(frame.position.east, max_coordinate) {
-    for north in whole_meters_near(frame.position.north, max_coordinate) {
-      for altitude in whole_meters_near(frame.altitude, max_height) {
-        near.push(Frame { ..frame, position: Point { east, north }, altitude })
+  for i, east in easts {
+    invariant every each in near { is_whole_near(each, frame) }
+    invariant every each: Frame {
+      if is_whole_near(each, frame) and easts[..i].has(each.position.east) { near.has(each) }
+    }
+
+    for j, north in norths {
+      invariant every each in near { is_whole_near(each, frame) }
+      invariant every each: Frame {
+        if is_whole_near(each, frame)
+            and (easts[..i].has(each.position.east)
+              or each.position.east == east and norths[..j].has(each.position.north)) {
+          near.has(each)
+        }
       }
+
+      position = Point { east, north }
+      near.append(altitudes.map(altitude => Frame { ..frame, position, altitude }))
     }
   }
 
@@ -213,6 +323,11 @@ fn whole_frames_near(frame: Frame) -> List<Frame> {
 
 // Those that are within a meter of `length`, and within `limit` of 0. The greatest is first.
 fn whole_meters_near(length: Int, limit: Int) -> List<Int> {
+  claim every each: Int {
+    result.has(each)
+      == (each % meter == 0 and (each - length).abs() <= meter and each.abs() <= limit)
+  }
+
   middle = nearest_meter(length)
   [middle + meter, middle, middle - meter].filter(
     each => (each - length).abs() <= meter and each.abs() <= limit

@@ -54,3 +54,45 @@ proof fn thin_cells_decide(
       >= plan.photos.count(photo => after(photo.frame, climb).contains(cell))
   }
 }
+
+// Whether no cell is in more of `all` than of the raised photographs and the chosen ones together.
+spec fn has_no_more_views(all: [Photo], photos: [Photo], climb: Int, chosen: [Place]) -> Bool {
+  every cell: Cell {
+    all.count(photo => photo.frame.contains(cell))
+      <= photos.count(photo => after(photo.frame, climb).contains(cell))
+        + chosen.count(place => place.photo.frame.contains(cell))
+  }
+}
+
+// A move that would leave one of the patches thin would make the whole plan fail.
+proof fn thin_patches_are_gaps(
+  terrain: Terrain,
+  plan: Plan,
+  thin: [Patch],
+  climb: Int,
+  originals: [Frame],
+  chosen: [Place],
+) {
+  require are_the_thin_cells(thin, terrain, plan)
+  require originals == plan.photos.map(photo => after(photo.frame, climb))
+  require are_stuck(chosen, terrain, thin, originals, plan.required_photos)
+
+  claim every photos: List<Photo> {
+    if has_no_more_views(photos, plan.photos, climb, chosen) {
+      none_can_be_rounded(chosen.map(place => place.photo), terrain, Plan { ..plan, photos })
+    }
+  } by {
+    prove every patch in thin, place in chosen, frame: Frame {
+      if originals.count(each => patch.is_in(each)) + views_after(chosen, place, frame, patch)
+          < plan.required_photos {
+        leaves_a_gap(terrain, Plan { ..plan, photos }, place.photo.frame, frame)
+      }
+    } by {
+      cell = patch.cell()
+      prove originals.count(each => patch.is_in(each))
+        == plan.photos.count(photo => after(photo.frame, climb).contains(cell))
+      prove chosen.count(each => patch.is_in(each.photo.frame))
+        == chosen.count(each => each.photo.frame.contains(cell))
+    }
+  }
+}
