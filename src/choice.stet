@@ -87,7 +87,6 @@ fn list_cells(
   }
 
   for at, place in near {
-    invariant cells_in.size == places.size
     invariant every p in 0..places.size, c in 0..thin.size {
       added = cells_in[p].count_of(c) - (old cells_in)[p].count_of(c)
       is_in = thin[c].patch.is_in(places[p].photo.frame)

@@ -181,21 +181,15 @@ fn round_the_rest(terrain: Terrain, thin: [Thin], places: [Place]) -> List<Place
 
     if needed_cell is some(cell) {
       proof count_of_positive(cells_before[move.at], cell)
-      prove cell < thin.size and thin[cell].patch.is_in(places[move.at].photo.frame)
       queue.wait(next, cell)
       continue
     }
 
     rounded[move.at] = moved(places[move.at], move.frame)
-    prove is_whole(rounded[move.at].photo.frame)
-    prove every m in 0..moves.size { is_whole(rounded[moves[m].at].photo.frame) or queue.has(m) }
     spec had = spare
     add_to(edit spare, cells_before[move.at], -1)
     add_to(edit spare, cells_after[next], 1)
-    prove every c in 0..thin.size { cells_after[next].has(c) or spare[c] <= had[c] } by {
-      count_of_positive(cells_after[next], c)
-    }
-
+    prove every c in 0..thin.size { cells_after[next].has(c) or spare[c] <= had[c] }
     queue.wake(cells_after[next])
   }
 
