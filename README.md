@@ -65,6 +65,11 @@ terrain, 1 if one fails, 2 if an input is bad, and 3 if the report or a repair c
 
 A grid of 25 million cells with 27,000 photographs took about 12 seconds and 800 MB.
 
+Every cell of the grid is counted, even outside the boundary, so cropping the grid speeds up a small plot
+under a large flight. A 50 m plot under 1,720 photographs took 52 seconds on a grid of 25 million cells,
+and under a second on that grid cropped to the plot. But a camera that's then off the grid isn't checked
+against the ground, and one that a repair adds there gets the warning about unknown height.
+
 The older checker also runs by itself, on a plan and some ground heights:
 
     python3 legacy/flat_overlap.py examples/original.json 300 450
@@ -210,6 +215,11 @@ a spot is a position in whole micrometers.
 - Rounding keeps the added photographs' names, lines and order, and leaves each either in whole meters or
   unmoved. They all go to the nearest meters, unless that would put one in the ground or leave a cell
   thin. That `--whole-meters` turns rounding on, and has it look at the right cells, is only tested.
+- With `--whole-meters`, a photograph is left unrounded only if every position in whole meters, within a
+  meter of its place, would put it in the ground or make the new plan fail.
+- A repair has a warning for each added photograph that's off the grid or over a hole, and for each that's
+  less than 30 m above a cell that it's over. It has no false ones. Printing them, once each and in order,
+  is only tested.
 - The climb is the least that passes with all the usable places, and "climbing alone" is the least that
   passes with none.
 - A repair is found for every failing plan, unless it has a hole inside its boundary, or no climb within
@@ -237,6 +247,8 @@ The proofs are about calls that finish. They don't rule out a crash, or running 
 ## What's only tested
 - Reading the files, placing the grid's cells, and turning headings into directions. The proofs take
   these as given, so they're tried on generated files as well as examples.
+- Which grids are refused for being in degrees, or for how their heights are spread over lines. The first
+  is tried at each limit, and the second on every way of laying out some small grids.
 - That a plan with an unknown field is refused, and that a name or a note changes nothing. Each is tried
   in every place of generated plans.
 - The message about cameras in the ground: which one it names, its heights and its count.
@@ -247,14 +259,15 @@ The proofs are about calls that finish. They don't rule out a crash, or running 
 - The map's digits and letters, and the wording of the report.
 - Which places a repair chooses, their names, and the order of the new plan's photographs. A slow model
   checks the choice and the order on generated surveys.
-- Where a photograph goes when the nearest meters won't do, and when it's left unrounded. A slow model
+- Where a photograph goes when the nearest meters won't do, and which goes first. A slow model
   checks both. That whole meters are written without a decimal point, and alike in the report and the plan.
 - That the new plan keeps its notes, its overlap fields and the names of its other parts, and how it's
   laid out.
 - When `--repair` is refused, what happens if its file can't be written or two runs share one, and
   how long a large repair takes.
 - The older checker, which runs in a sandbox.
-- That steep ground, or a long list of gaps, takes only a few times as long as a plain.
+- That steep ground, or a long list of gaps, takes only a few times as long as a plain, and that rounding
+  takes only a few times as long as the repair.
 
 A separate model in Python checks the built program's maps, totals and exit codes on random flights,
 with boundaries that cross themselves and double back, and with cameras in the ground.
