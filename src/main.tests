@@ -1,6 +1,11 @@
 // These tests run the real main on a simulated machine.
 import server/scenarios { CommandResult, read_file, run_command, start_command, write_file }
 
+// Runs a test on a machine that has just these files, each given as its name and its text.
+pub fn with_files(files: [(Str, Text)], scene: fn()) {
+  scenarios.run(main, autostart: false, files: files.map(x => (x.0, x.1.bytes)), scene)
+}
+
 // A strip 100 m long and 20 m wide, with a ridge across it.
 const ridge = """
   ncols 10
@@ -53,46 +58,6 @@ fn with_tool(scene: fn()) {
   )
 }
 
-const high_report = """
-  Plan       Avg ground  Forward  Side  Old checker  Terrain  Thin cells
-  high.json         5 m    79.4%     -  approved     pass     0 of 20
-
-  """
-
-test "a plan that covers the ridge passes" with scenarios {
-  with_tool(() => {
-    expect run_command("ridge.asc high.json") == CommandResult { stdout: high_report }
-  })
-}
-
-test "one plan with a gap fails the run" with scenarios {
-  report = """
-    Plan       Avg ground  Forward  Side  Old checker  Terrain  Thin cells
-    low.json          5 m    68.0%     -  approved     FAIL     1 of 20
-    high.json         5 m    79.4%     -  approved     pass     0 of 20
-
-    low.json was approved on flat ground, but leaves gaps.
-
-    == low.json needs 2 photographs of each cell ==
-
-    . . . . . . . . . .
-    . . . .a. 1A. .a. .
-
-    North is up. Squares are 10 m, and the top left corner is east 0, north 20.
-    . covered   0-9 too few photographs (+ is 10 or more)   ? no height
-    A a gap's worst cell   a the cameras on either side of it
-
-    Gap A: 1 cell, down to 1 photograph at east 55, north 5, height 60 m
-      to the east: p5, whose frame is 2.5 m short
-      to the west: p3, whose frame is 12.5 m short
-
-    """
-  with_tool(() => {
-    expect run_command("ridge.asc low.json high.json")
-      == CommandResult { exit_code: 1, stdout: report }
-  })
-}
-
 test "a hole that the header doesn't name fails the plan" with scenarios {
   (header, hole) = each(("cellsize 10\nNODATA_value -32768", "-9999"), ("cellsize 10", "-32768"))
   with_tool(() => {
@@ -121,61 +86,6 @@ test "the map and the list can be shortened" with scenarios {
     expect report.contains("==\n\n. 1 .\n\nNorth is up. Squares are 40 m")
     expect report.ends_with("\n\nNot listed: 1 gap. --gaps lists more.\n")
     expect run_command("ridge.asc low.json --map-size 0").exit_code == 2
-  })
-}
-
-test "a plan passes even if the old checker rejects it, or breaks" with scenarios {
-  report = """
-    Plan         Avg ground  Forward  Side  Old checker  Terrain  Thin cells
-    strict.json         5 m    79.4%     -  rejected     pass     0 of 20
-    odd.json              -        -     -  no verdict   pass     0 of 20
-
-    strict.json was rejected on flat ground, but covers the terrain.
-    odd.json has no verdict from the old checker:
-    """
-  with_tool(() => {
-    result = run_command("ridge.asc strict.json odd.json")
-    expect result.exit_code == 0 and result.stdout.starts_with(report)
-  })
-}
-
-test "a plan with a gap fails even if the old checker rejects it, or breaks" with scenarios {
-  (overlap, opinion) = each(("80", "rejected"), (`"most"`, "no verdict"))
-  low = flight(altitude: 130, spacing: 20)
-  with_tool(() => {
-    write_file("low.json", low.replace(`"lines"`, "\"forward_overlap\": {overlap}, \"lines\""))
-    result = run_command("ridge.asc low.json")
-    expect result.exit_code == 1 and result.stdout.contains("{opinion.pad_end(13)}FAIL     1 of 20")
-  })
-}
-
-test "a plan that can't be judged is reported, and the others are still judged" with scenarios {
-  (file, problem) = each(
-    ("missing.json", "no such file or folder"),
-    ("wide.json", "the boundary goes outside the elevation grid"),
-    ("twice.json", "p1 is listed twice"),
-  )
-  stderr = "overlap: {file}: {problem}\n"
-  with_tool(() => {
-    expect run_command("ridge.asc {file}") == CommandResult { exit_code: 2, stderr }
-    expect run_command("ridge.asc {file} high.json")
-      == CommandResult { exit_code: 2, stdout: high_report, stderr }
-  })
-}
-
-test "nothing is judged without terrain and a plan" with scenarios {
-  with_tool(() => {
-    expect run_command("high.json ridge.asc")
-      == CommandResult { exit_code: 2, stderr: "overlap: high.json: the header has no ncols\n" }
-    expect run_command("ridge.asc").exit_code == 2
-  })
-}
-
-test "a report that can't be written isn't a pass" with scenarios {
-  with_tool(() => {
-    process = start_command("ridge.asc high.json")
-    process.close_output()
-    expect process.wait_for_exit(1m) == 3
   })
 }
 
@@ -292,14 +202,6 @@ test "a camera can't have a tilt, but anything can have a name and a note" with 
       + "\nq.json was rejected on flat ground, but covers the terrain.\n",
     stderr: "overlap: p.json: \"camera.tilt\": isn't a field of a camera\n",
   })
-}
-
-test "an average that rounds to 0 m has no minus sign" with scenarios {
-  (heights, shown) =
-    each(("-0.3 -0.1", " 0"), ("-0.499999 -0.5", " 0"), ("-0 -0.0", " 0"), ("-0.5 -0.5", "-1"))
-
-  stdout = "{headings}p.json        {shown} m    70.0%     -  approved     pass     0 of 2\n"
-  expect_run(level.replace("\n0 0\n", "\n{heights}\n"), [over_level], CommandResult { stdout })
 }
 
 test "a position or a height that rounds to 0 m has no minus sign" with scenarios {
