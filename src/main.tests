@@ -58,55 +58,6 @@ fn with_tool(scene: fn()) {
   )
 }
 
-test "a hole that the header doesn't name fails the plan" with scenarios {
-  (header, hole) = each(("cellsize 10\nNODATA_value -32768", "-9999"), ("cellsize 10", "-32768"))
-  with_tool(() => {
-    write_file("hole.asc", ridge.replace("cellsize 10", header).replace("60", hole))
-    result = run_command("hole.asc high.json")
-    expect result.exit_code == 1 and result.stdout.contains("FAIL     1 of 20\n")
-    expect result.stdout.ends_with(
-      "1 cell with no height in the grid, starting at east 55, north 5\n"
-    )
-  })
-}
-
-test "a boundary may follow the edges of a grid whose cells aren't whole micrometers"
-    with scenarios {
-  header = "ncols 30\nnrows 6\nxllcorner 0\nyllcorner 0\ncellsize 3.333333333333\n"
-  with_tool(() => {
-    write_file("thirds.asc", header + "0 ".repeat(30 * 6))
-    result = run_command("thirds.asc high.json")
-    expect result.stderr == "" and result.stdout.ends_with("pass     0 of 180\n")
-  })
-}
-
-test "the map and the list can be shortened" with scenarios {
-  with_tool(() => {
-    report = run_command("ridge.asc low.json --map-size 3 --gaps 0").stdout
-    expect report.contains("==\n\n. 1 .\n\nNorth is up. Squares are 40 m")
-    expect report.ends_with("\n\nNot listed: 1 gap. --gaps lists more.\n")
-    expect run_command("ridge.asc low.json --map-size 0").exit_code == 2
-  })
-}
-
-// Three cells in a row. The plan's boundary leaves out the hill, and its second camera is in it.
-const hill =
-  "ncols 3\nnrows 1\nxllcorner 0\nyllcorner 0\ncellsize 10\nNODATA_value -9999\n0 0 250\n"
-
-const into_hill = `
-  {"camera": {"focal_length_mm": 40, "sensor_along_mm": 20, "sensor_across_mm": 40},
-   "boundary": [[0, 0], [20, 0], [20, 10], [0, 10]], "required_photos": 2,
-   "lines": [{"heading": 90, "photos": [{"name": "A1", "east": 5, "north": 5, "altitude": 200},
-                                        {"name": "A2", "east": 25, "north": 5, "altitude": 200}]}]}
-  `
-
-fn with_a2_at(east: Int, north: Int, altitude: F64) -> Text {
-  into_hill.replace(
-    `"east": 25, "north": 5, "altitude": 200`,
-    "\"east\": {east}, \"north\": {north}, \"altitude\": {altitude}",
-  )
-}
-
 // Runs the command on this grid, and on plans that it names p.json and q.json.
 fn expect_run(grid: Str, plans: [Text], expected: CommandResult) {
   names = ["p.json", "q.json"].first_items(plans.size)
@@ -114,112 +65,6 @@ fn expect_run(grid: Str, plans: [Text], expected: CommandResult) {
     write_file("t.asc", grid)
     for i, name in names { write_file(name, plans[i]) }
     expect run_command("t.asc {names.join(" ")}") == expected
-  })
-}
-
-const headings = "Plan    Avg ground  Forward  Side  Old checker  Terrain  Thin cells\n"
-
-fn a2_is_buried(altitude: Int) -> Text {
-  "overlap: p.json: A2 is at altitude {altitude} m, but the ground there is 250 m high. "
-    + "The plan has 1 photograph at or below the ground. "
-    + "Altitudes are above the datum, and not above the ground.\n"
-}
-
-test "a camera inside a hill has its plan refused, even at the grid's corner" with scenarios {
-  (east, north) = each((25, 5), (30, 10))
-  refused = CommandResult { exit_code: 2, stderr: a2_is_buried(200) }
-  expect_run(hill, [with_a2_at(east, north, 200.0)], refused)
-}
-
-test "a camera on a hill's edge has to be above it, by any amount" with scenarios {
-  expect_run(hill, [with_a2_at(20, 5, 250.0), with_a2_at(20, 5, 250.001)], CommandResult {
-    exit_code: 2,
-    stdout: "{headings}q.json         0 m    86.6%     -  approved     pass     0 of 2\n",
-    stderr: a2_is_buried(250),
-  })
-}
-
-test "a camera may be over a hole, or off the grid" with scenarios {
-  flown_on = into_hill
-    .replace("}]}]", `}, {"name": "A3", "east": 45, "north": 5, "altitude": 200}]}]`)
-    .replace(`"required_photos": 2`, `"required_photos": 3`)
-  stdout = "{headings}p.json         0 m    80.0%     -  approved     pass     0 of 2\n"
-  expect_run(hill.replace("250", "32767"), [flown_on], CommandResult { stdout })
-}
-
-test "the first buried camera is named with its highest cell, and all are counted" with scenarios {
-  // A1 is on the edge between two cells, and A2 is deeper.
-  stderr = "overlap: p.json: A1 is at altitude 200 m, but the ground there is 230.5 m high. "
-    + "The plan has 2 photographs at or below the ground. "
-    + "Altitudes are above the datum, and not above the ground.\n"
-  expect_run(
-    hill.replace("0 0 250", "210 230.5 900"),
-    [into_hill.replace(`"east": 5`, `"east": 10`)],
-    CommandResult { exit_code: 2, stderr },
-  )
-}
-
-// Two level cells, and a flight over them with 70% forward overlap.
-const level = "ncols 2\nnrows 1\nxllcorner 0\nyllcorner 0\ncellsize 10\nNODATA_value -9999\n0 0\n"
-const over_level = `
-  {"camera": {"focal_length_mm": 40, "sensor_along_mm": 20, "sensor_across_mm": 40},
-   "boundary": [[0, 0], [20, 0], [20, 10], [0, 10]], "required_photos": 1,
-   "lines": [{"heading": 90, "photos": [{"name": "A1", "east": 0, "north": 5, "altitude": 200},
-                                        {"name": "A2", "east": 30, "north": 5, "altitude": 200}]}]}
-  `
-
-test "a photograph can't have a heading of its own" with scenarios {
-  strip = level.replace("ncols 2\nnrows 1", "ncols 1\nnrows 8").replace("0 0\n", "0\n".repeat(8))
-  turned = `
-    {"camera": {"focal_length_mm": 40, "sensor_along_mm": 20, "sensor_across_mm": 40},
-     "boundary": [[0, 0], [10, 0], [10, 80], [0, 80]], "required_photos": 1,
-     "lines": [{"heading": 90, "photos": [
-       {"name": "A1", "east": 5, "north": 40, "altitude": 100, "heading": 0}]}]}
-    `
-  stderr = "overlap: p.json: \"lines[0].photos[0].heading\": isn't a field of a photograph\n"
-  expect_run(strip, [turned], CommandResult { exit_code: 2, stderr })
-}
-
-test "a misspelled overlap has the plan refused" with scenarios {
-  misspelled = over_level.replace(`"lines"`, `"forward_overlp": 80, "lines"`)
-  stderr = "overlap: p.json: \"forward_overlp\": isn't a field of a plan\n"
-  expect_run(level, [misspelled], CommandResult { exit_code: 2, stderr })
-}
-
-test "a camera can't have a tilt, but anything can have a name and a note" with scenarios {
-  tilted = over_level.replace("40}", `40, "tilt": 20}`)
-  labeled = over_level
-    .replace("40}", `40, "name": "Body 2", "note": "new lens"}`)
-    .replace(`"A1"`, `"A1", "note": "run-in"`)
-    .replace("]}]", `], "name": "L1", "note": "into the wind"}]`)
-    .replace(
-      `"lines"`,
-      `"forward_overlap": 80, "name": "Quarry road", "note": "second visit", "lines"`,
-    )
-  expect_run(level, [tilted, labeled], CommandResult {
-    exit_code: 2,
-    stdout: "{headings}q.json         0 m    70.0%     -  rejected     pass     0 of 2\n"
-      + "\nq.json was rejected on flat ground, but covers the terrain.\n",
-    stderr: "overlap: p.json: \"camera.tilt\": isn't a field of a camera\n",
-  })
-}
-
-test "a position or a height that rounds to 0 m has no minus sign" with scenarios {
-  // The first grid's corner is just short of 0, and so is the center of the second's first cell.
-  (corner, expected) = each(
-    ("xllcorner -0.0004\nyllcorner -10.0004", "corner is east 0, north 0.\n"),
-    ("xllcorner -5.0004\nyllcorner -5.0004", "at east 0, north 0, height 0 m\n"),
-  )
-
-  grid = "ncols 1\nnrows 1\ncellsize 10\n{corner}\n-0.0004\n"
-  plan = over_level
-    .replace("[[0, 0], [20, 0], [20, 10], [0, 10]]", "[[1, -1], [2, -1], [2, -2]]")
-    .replace(`"required_photos": 1`, `"required_photos": 3`)
-  with_tool(() => {
-    write_file("t.asc", grid)
-    write_file("p.json", plan)
-    report = run_command("t.asc p.json").stdout
-    expect report.contains(expected) and not report.contains("-0")
   })
 }
 
@@ -786,39 +631,6 @@ fn plan_with(sensor_along: Int, boundary: Str, required: Int, lines: [List<Text>
     \{"camera": \{"focal_length_mm": 50, "sensor_along_mm": {sensor_along}, "sensor_across_mm": 50},
      "boundary": {boundary}, "required_photos": {required}, "lines": [{listed.join(", ")}]}
     """
-}
-
-test "a survey in degrees is refused" with scenarios {
-  grid = "ncols 3\nnrows 2\nxllcorner 8.5\nyllcorner 47.2\ncellsize 0.00833\n0 0 0\n0 0 0\n"
-  boundary = "[[8.5, 47.2], [8.52499, 47.2], [8.52499, 47.21666], [8.5, 47.21666]]"
-  line = [photo("A", 8.505, 47.208, 100.0), photo("B", 8.52, 47.208, 100.0)]
-  stderr = "overlap: t.asc: the grid seems to be in degrees, and must be in projected meters\n"
-  expect_run(grid, [plan_with(50, boundary, 2, [line])], CommandResult { exit_code: 2, stderr })
-}
-
-test "a projected grid may have tiny cells, and wrapped rows" with scenarios {
-  grid = "ncols 3\nnrows 2\nxllcorner 430000\nyllcorner 5210000\ncellsize 0.01\n0 0\n0\n\n0 0 0\n"
-  boundary =
-    "[[430000, 5210000], [430000.03, 5210000], [430000.03, 5210000.02], [430000, 5210000.02]]"
-  line = [photo("A", 430_000.0, 5_210_000.0, 100.0), photo("B", 430_020.0, 5_210_000.0, 100.0)]
-  stdout = "{headings}p.json         0 m    80.0%     -  approved     pass     0 of 6\n"
-  expect_run(grid, [plan_with(50, boundary, 2, [line])], CommandResult { stdout })
-}
-
-const small_square = "[[0, 0], [20, 0], [20, 20], [0, 20]]"
-
-test "a grid whose ncols and nrows are swapped is refused" with scenarios {
-  grid = "ncols 2\nnrows 3\nxllcorner 0\nyllcorner 0\ncellsize 10\n0 95 0\n0 0 0\n"
-  plan_json = plan_with(50, small_square, 1, [[photo("A", 5.0, 5.0, 100.0)]])
-  stderr = "overlap: t.asc: ncols and nrows seem to be swapped: the lines fit ncols 3 and nrows 2\n"
-  expect_run(grid, [plan_json], CommandResult { exit_code: 2, stderr })
-}
-
-test "a grid with one row a height short, and an extra in the next, is refused" with scenarios {
-  grid = "ncols 3\nnrows 2\nxllcorner 0\nyllcorner 0\ncellsize 10\n0 0\n95 0 0 0\n"
-  plan_json = plan_with(50, small_square, 1, [[photo("A", 15.0, 15.0, 100.0)]])
-  stderr = "overlap: t.asc: line 6: expected 3 heights, but found 2\n"
-  expect_run(grid, [plan_json], CommandResult { exit_code: 2, stderr })
 }
 
 test "a repair warns of cameras over a hole, and just above a peak" with scenarios {

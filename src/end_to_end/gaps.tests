@@ -1,0 +1,29 @@
+// The map of a failing plan, and its list of gaps.
+import server/scenarios { run_command }
+import ../main { with_files }
+import ./sites { over_ridge, ridge }
+import ./texts { grid, line, photo, plan }
+
+test "the map and the list can be shortened" with scenarios {
+  with_files([("t.asc", ridge), ("p.json", over_ridge(130))], () => {
+    report = run_command("t.asc p.json --map-size 3 --gaps 0").stdout
+    expect report.contains("==\n\n. 1 .\n\nNorth is up. Squares are 40 m")
+    expect report.ends_with("\n\nNot listed: 1 gap. --gaps lists more.\n")
+    expect run_command("t.asc p.json --map-size 0").exit_code == 2
+  })
+}
+
+test "a position or a height that rounds to 0 m has no minus sign" with scenarios {
+  // The first grid's corner is just short of 0, and so is the center of the second's first cell.
+  (west, south, expected) = each(
+    (-0.0004, -10.0004, "corner is east 0, north 0.\n"),
+    (-5.0004, -5.0004, "at east 0, north 0, height 0 m\n"),
+  )
+
+  photos = [photo("A1", 0, 5, 200), photo("A2", 30, 5, 200)]
+  flight = plan([(1, -1), (2, -1), (2, -2)], [line(photos)], required: 3)
+  with_files([("t.asc", grid(["-0.0004"], west, south)), ("p.json", flight)], () => {
+    report = run_command("t.asc p.json").stdout
+    expect report.contains(expected) and not report.contains("-0")
+  })
+}
