@@ -1,8 +1,8 @@
 // The map of a failing plan, and its list of gaps.
-import server/scenarios { run_command }
+import server/scenarios { CommandResult, run_command }
 import ../main { with_files }
 import ./sites { over_ridge, ridge }
-import ./texts { grid, line, photo, plan }
+import ./texts { camera, grid, legend, line, photo, plan, rectangle }
 
 test "the map and the list can be shortened" with scenarios {
   with_files([("t.asc", ridge), ("p.json", over_ridge(130))], () => {
@@ -25,5 +25,34 @@ test "a position or a height that rounds to 0 m has no minus sign" with scenario
   with_files([("t.asc", grid(["-0.0004"], west, south)), ("p.json", flight)], () => {
     report = run_command("t.asc p.json").stdout
     expect report.contains(expected) and not report.contains("-0")
+  })
+}
+
+test "where the lines stop too soon, the photograph that only just misses is named" with scenarios {
+  stdout = """
+    Plan    Avg ground  Forward   Side  Old checker  Terrain  Thin cells
+    p.json         0 m    60.0%  30.0%  approved     FAIL     1 of 1
+
+    p.json was approved on flat ground, but leaves gaps.
+
+    == p.json needs 2 photographs of each cell ==
+
+    1A
+
+    {legend(10, east: 0, north: 10)}
+
+    Gap A: 1 cell, down to 1 photograph at east 5, north 5, height 0 m
+      to the west: A, whose frame is 1 m short
+      to the east: no photograph that misses it
+
+    """
+  lines = [
+    line([photo("N", -1, 75, 100)]),
+    line([photo("A", -41, 5, 100), photo("B", -1, 5, 100)]),
+    line([photo("S", -1, -65, 100)]),
+  ]
+  flight = plan(rectangle(0, 0, 10, 10), lines, required: 2, camera: camera(50, 50, 50))
+  with_files([("t.asc", grid(["0"])), ("p.json", flight)], () => {
+    expect run_command("t.asc p.json") == CommandResult { exit_code: 1, stdout }
   })
 }
