@@ -2,7 +2,7 @@
 import server/scenarios { CommandResult, run_command }
 import ../main { with_files }
 import ./sites { over_ridge }
-import ./texts { camera, grid, headings, line, photo, plan, rectangle }
+import ./texts { camera, grid, headings, legend, line, photo, plan, rectangle }
 
 test "a hole that the header doesn't name fails the plan" with scenarios {
   (no_data, hole) = each((some(-32_768), -9999), (none, -32_768))
@@ -71,5 +71,34 @@ test "a grid with one row a height short, and an extra in the next, is refused" 
   stderr = "overlap: t.asc: line 6: expected 3 heights, but found 2\n"
   with_files([("t.asc", ground), ("p.json", flight)], () => {
     expect run_command("t.asc p.json") == CommandResult { exit_code: 2, stderr }
+  })
+}
+
+test "another tool's grid is read, and only its holes inside the boundary count" with scenarios {
+  stdout = """
+    Plan    Avg ground  Forward  Side  Old checker  Terrain  Thin cells
+    p.json        10 m    89.4%     -  approved     FAIL     1 of 6
+
+    p.json was approved on flat ground, but leaves gaps.
+
+    == p.json needs 2 photographs of each cell ==
+
+    .
+    . ?A
+    . . .
+
+    {legend(10, east: 0, north: 30)}
+
+    Gap A: 1 cell with no height in the grid, starting at east 15, north 15
+
+    """
+
+  // It's written out, since its spelling is what's being tested.
+  ground = "NCOLS 3\r\nNROWS 3\r\nXLLCENTER 5\r\nYLLCENTER 5\r\nCELLSIZE 10\r\n"
+    + "10 -32768 -32768\r\n10 -32768 900\r\n10 10 10"
+  photos = [photo("A", 15, 5, 200), photo("B", 15, 15, 200)]
+  flight = plan([(0, 0), (30, 0), (0, 30)], [line(photos, heading: 0)], required: 2)
+  with_files([("t.asc", ground), ("p.json", flight)], () => {
+    expect run_command("t.asc p.json") == CommandResult { exit_code: 1, stdout }
   })
 }

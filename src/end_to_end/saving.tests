@@ -2,7 +2,7 @@
 import server/scenarios { CommandResult, read_file, run_command }
 import ../main { with_files }
 import ./sites { bump, over_bump }
-import ./texts { grid, legend }
+import ./texts { grid, legend, line, photo, plan, rectangle }
 
 const repair_command = "t.asc p.json --repair out.json"
 
@@ -82,5 +82,49 @@ test "of two repairs to one file at once, one is written and the other refused" 
   other = over_bump(names: ["B1", "A2", "A3"])
   with_files([("t.asc", bump), ("p.json", over_bump()), ("q.json", other)], () => {
     scenarios.check_concurrent(repair_command, "t.asc q.json --repair out.json")
+  })
+}
+
+// The cell lies between the two frames.
+const one_cell = grid(["0"], no_data: -9999)
+
+const past_one_cell =
+  plan(rectangle(0, 0, 10, 10), [line([photo("A", -25, 5, 100), photo("B", 39, 5, 100)])])
+
+test "no folder is created for a repair" with scenarios {
+  stdout = """
+    Plan    Avg ground  Forward  Side  Old checker  Terrain  Thin cells
+    p.json         0 m     0.0%     -  rejected     FAIL     1 of 1
+
+    == p.json needs 1 photograph of each cell ==
+
+    0A
+
+    {legend(10, east: 0, north: 10)}
+
+    Gap A: 1 cell, down to 0 photographs at east 5, north 5, height 0 m
+      to the west: A, whose frame is 10 m short
+      to the east: B, whose frame is 14 m short
+
+    == Repair ==
+
+    Climb 0 m and add 1 photograph.
+      Ab at east 7, north 5, altitude 100
+    Climbing alone would take 40 m.
+
+    """
+  stderr = "overlap: the repair couldn't be written: no/out.json: no such file or folder\n"
+  with_files([("t.asc", one_cell), ("p.json", past_one_cell)], () => {
+    expect run_command("t.asc p.json --repair no/out.json")
+      == CommandResult { exit_code: 3, stdout, stderr }
+    expect read_file("no/out.json") is none
+  })
+}
+
+test "two plans are refused, even if each could be repaired" with scenarios {
+  with_files([("t.asc", one_cell), ("p.json", past_one_cell), ("q.json", past_one_cell)], () => {
+    expect run_command("t.asc p.json q.json --repair out.json")
+      == CommandResult { exit_code: 2, stderr: "overlap: --repair takes only one plan\n" }
+    expect read_file("out.json") is none
   })
 }

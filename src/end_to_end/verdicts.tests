@@ -114,3 +114,29 @@ test "a report that can't be written isn't a pass" with scenarios {
     expect process.wait_for_exit(1m) == 3
   })
 }
+
+test "a refused plan sets the exit code, though another fails with no heights at all"
+    with scenarios {
+  stdout = """
+    Plan    Avg ground  Forward  Side  Old checker  Terrain  Thin cells
+    q.json           -        -     -  no verdict   FAIL     1 of 1
+
+    q.json has no verdict from the old checker: no ground inside the boundary has a height
+
+    == q.json needs 1 photograph of each cell ==
+
+    ?A
+
+    {legend(10, east: 0, north: 10)}
+
+    Gap A: 1 cell with no height in the grid, starting at east 5, north 5
+
+    """
+  ground = grid(["-9999 0"], no_data: -9999)
+  lines = [line([photo("A", 5, 5, 100)])]
+  (wide, over_hole) = (plan(rectangle(0, 0, 21, 10), lines), plan(rectangle(0, 0, 10, 10), lines))
+  stderr = "overlap: p.json: the boundary goes outside the elevation grid\n"
+  with_files([("t.asc", ground), ("p.json", wide), ("q.json", over_hole)], () => {
+    expect run_command("t.asc p.json q.json") == CommandResult { exit_code: 2, stdout, stderr }
+  })
+}

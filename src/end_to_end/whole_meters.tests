@@ -249,3 +249,38 @@ test "a photograph is left unrounded if no whole meters would pass" with scenari
     expect run_command("t.asc out.json").exit_code == 0
   })
 }
+
+test "an unrounded photograph is written where the report has it, and warned of" with scenarios {
+  stdout = """
+    Plan    Avg ground  Forward  Side  Old checker  Terrain  Thin cells
+    p.json         0 m     0.0%     -  rejected     FAIL     1 of 1
+
+    == p.json needs 1 photograph of each cell ==
+
+    0A
+
+    {legend(10, east: 0, north: 30)}
+
+    Gap A: 1 cell, down to 0 photographs at east 5, north 25, height -0.3 m
+      to the west: A, whose frame is 35 m short
+      to the east: B, whose frame is 39 m short
+
+    == Repair ==
+
+    Climb 0 m and add 1 photograph.
+      Ab at east 7, north 9.9004, altitude 40
+    1 photograph is left unrounded, so that the plan passes.
+    Warning: Ab is less than 30 m above the ground.
+    Climbing alone would take more than 100 m.
+    Wrote out.json.
+
+    """
+  ground = grid(["-0.3", "200", "15"], no_data: -9999)
+  (a, b) = (photo("A", -35, 9.9004, 40), photo("B", 49, 9.9004, 40))
+  flight = plan(rectangle(0, 20, 10, 30), [line([a, b])])
+  with_files([("t.asc", ground), ("p.json", flight)], () => {
+    expect run_command(whole_command) == CommandResult { exit_code: 1, stdout }
+    written = read_file("out.json") else panic("it was written")
+    expect written.contains([a, photo("Ab", 7, 9.9004, 40), b].join(",\n      "))
+  })
+}
