@@ -86,7 +86,8 @@ test "the lowest and highest land are ground" {
     == [[-500 * meter + 1, -440 * meter, -meter], [0, 8849 * meter, 9000 * meter - 1]]
 }
 
-// The ticket's words. `text` is a grid with the right total, and its heights follow `header_lines`.
+// A slow model of the two refusals that go by a grid's lines: a row of the wrong length, and sizes
+// that are swapped. `text` has the right total, and its heights follow `header_lines`.
 fn layout_problem(text: Str, header_lines: Int, columns: Int, rows: Int) -> Text {
   sizes = text.lines().map(line => line.words().count())
   filled = List.filled_by(sizes.size, i => i).filter(i => i >= header_lines and sizes[i] > 0)

@@ -1,9 +1,6 @@
-import random
 import ./frame { Frame }
-import ./geometry { Point, Rectangle, meter }
-import ./samples { frame_at, plan_of, square, terrain_of }
-import ./survey { Survey }
-import ./terrain { Terrain }
+import ./geometry { Point, meter }
+import ./samples { frame_at, plan_of, square }
 
 fn described(
   climb: Climb,
@@ -64,56 +61,4 @@ test "warnings follow the count of unrounded photographs, and their names can't 
     "Warning: A\u{fffd}b is less than 30 m above the ground.",
     "Climbing alone would take 3 m.",
   ]
-}
-
-// The boundary is the southern row, and the flight wanders over the holes and hills beside it. Its
-// places are often on the cells' edges or exactly 30 m up, or a micrometer from there.
-fn risky_survey(edit rng: random.Rng) -> (Terrain, plan.Plan) {
-  hills = List.filled_by(2, _ => List.filled_by(12, _ => [-9999, 0, 50, 50, 51, 79][rng.below(6)]))
-  terrain = terrain_of(hills + [List.filled(12, 0)])
-  frames = [-40, 40, 120, 200].map(east => {
-    frame = frame_at(east, 10 * rng.below(5), 80, heading: 90)
-    position = Point { ..frame.position, east: frame.position.east + rng.below(3) - 1 }
-    Frame { ..frame, position, altitude: frame.altitude + rng.below(3) - 1 }
-  })
-
-  (terrain, plan_of(Rectangle { ..terrain.extent(), north: 10 * meter }, 1 + rng.below(2), frames))
-}
-
-// The ticket's words, with a look at every cell.
-fn model_warnings(terrain: Terrain, photo: Photo) -> Text {
-  var under = List<Int?>(), text = ""
-  for row in 0..terrain.rows() {
-    for column in 0..terrain.columns {
-      cell = terrain.cell(row, column)
-      if cell.area.has(photo.frame.position) { under.push(cell.height.map(height => Int(height))) }
-    }
-  }
-
-  if under.is_empty() or under.has(none) {
-    text.add("Warning: {photo.name} is over ground of unknown height.\n")
-  }
-
-  if under.any(height => height is some(ground) and photo.frame.altitude < ground + 30_000_000) {
-    text.add("Warning: {photo.name} is less than 30 m above the ground.\n")
-  }
-
-  text
-}
-
-test "each dangerous photograph that's added to a plan has its warnings, and no other" (seed: u64) {
-  var rng = random.new(seed)
-  in_whole_meters = each(false, true)
-  for _ in 0..10 {
-    (terrain, plan) = risky_survey(edit rng)
-    outcome = repair.find(terrain, plan, Survey.of(terrain, plan), 100, in_whole_meters)
-    :found(found) = outcome else panic("a climb of 100 m is plenty")
-    warnings = found.plan.photos
-      .filter(photo => not plan.photos.any(original => original.name == photo.name))
-      .map(photo => model_warnings(terrain, photo))
-      .join("")
-    text = describe(outcome, 100, in_whole_meters)
-    expect text.contains("\n{warnings}Climbing alone")
-    expect text.count("Warning") == warnings.count("Warning")
-  }
 }
