@@ -6,10 +6,9 @@ The argument is the number of cells on a side. The default gives 4 million, and 
 
 import math
 import sys
-import time
 
 sys.dont_write_bytecode = True
-from inputs import SOUTH, WEST, run, write_plan, write_terrain
+from inputs import SOUTH, WEST, flight_lines, run, write_plan, write_terrain
 
 cells = int(sys.argv[1]) if len(sys.argv) > 1 else 2000
 side = 2 * cells
@@ -21,21 +20,11 @@ write_terrain([profile] * cells, 2)
 angles = [math.tau * corner / 5000 for corner in range(5000)]
 radius = middle - 100
 boundary = [[WEST + middle + radius * math.cos(a), SOUTH + middle + radius * math.sin(a)] for a in angles]
-lines = [
-    {
-        "heading": 90,
-        "photos": [
-            {"name": f"{north}-{east}", "east": WEST + east, "north": SOUTH + north, "altitude": 260}
-            for east in range(0, side, 41)
-        ],
-    }
-    for north in range(0, side, 90)
-]
+lines = flight_lines(range(0, side, 41), range(0, side, 90), altitude=lambda x, y: 260)
 write_plan(boundary, 2, lines)
 
-started = time.monotonic()
 result = run()
-print(f"{result.stdout}took {time.monotonic() - started:.1f} s")
+print(f"{result.stdout}took {result.seconds:.1f} s")
 assert result.returncode == 1, result
 assert "plan.json was approved on flat ground, but leaves gaps." in result.stdout
 

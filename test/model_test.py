@@ -19,11 +19,11 @@ def shows(photo, heading, east, north, height):
     if depth <= 0:
         return False
     east, north = east - photo["east"], north - photo["north"]
-    radius_mm = math.hypot(east, north) * CAMERA["focal_length_mm"] / depth
+    radius_mm = math.hypot(east, north) * CAMERA.focal_length_mm / depth
     angle = math.atan2(east, north) - math.radians(heading)
     return (
-        abs(radius_mm * math.cos(angle)) <= CAMERA["sensor_along_mm"] / 2
-        and abs(radius_mm * math.sin(angle)) <= CAMERA["sensor_across_mm"] / 2
+        abs(radius_mm * math.cos(angle)) <= CAMERA.sensor_along_mm / 2
+        and abs(radius_mm * math.sin(angle)) <= CAMERA.sensor_across_mm / 2
     )
 
 

@@ -14,7 +14,7 @@ import sys
 from decimal import Decimal
 
 sys.dont_write_bytecode = True
-from inputs import SOUTH, WEST, processor_seconds, run, write_plan, write_terrain
+from inputs import SOUTH, WEST, flight_lines, run, square, write_plan, write_terrain
 
 CELLS = int(sys.argv[1]) if len(sys.argv) > 1 else 600
 SIDE = 2 * CELLS
@@ -50,11 +50,9 @@ def warnings_for(name, added, heights):
     return warnings
 
 
-def expect_rounded(exact_report, heights, added, unrounded, exact_seconds):
+def expect_rounded(exact, heights, added, unrounded):
     """Writes whole.json, and compares it with out.json. Returns how many were rounded the other way."""
-    started = processor_seconds()
     result = run("--repair", "whole.json", "--max-climb", "10000", "--whole-meters")
-    seconds = processor_seconds() - started
 
     expected, rounded = load("out.json"), load("whole.json")
     listed, not_nearest, with_decimals = [], 0, 0
@@ -75,11 +73,11 @@ def expect_rounded(exact_report, heights, added, unrounded, exact_seconds):
         listed.append(f"{unrounded} photographs are left unrounded, so that the plan passes.")
     listed += warnings_for("whole.json", added, heights)
 
-    lines = [line for line in exact_report.splitlines() if not line.startswith("Warning: ")]
+    lines = [line for line in exact.stdout.splitlines() if not line.startswith("Warning: ")]
     assert result.returncode == 1
     assert result.stdout.splitlines() == lines[: -2 - len(added)] + listed + [lines[-2], "Wrote whole.json."]
-    print(f"  In whole meters it took {seconds:.1f} s, and {not_nearest} were rounded the other way")
-    assert seconds < 5 * exact_seconds
+    print(f"  In whole meters it took {result.seconds:.1f} s, and {not_nearest} were rounded the other way")
+    assert result.seconds < 5 * exact.seconds
     return not_nearest
 
 
@@ -94,30 +92,19 @@ def repair(name, peak, required, north_of=0, unrounded=0):
         heights[at // CELLS * 2][at % CELLS] = peak(rng)
     write_terrain(heights, 2)
 
-    lines = [
-        {
-            "heading": 90,
-            "photos": [
-                {"name": f"{y}-{x}", "east": WEST + x, "north": SOUTH + y, "altitude": rng.uniform(30, 31)}
-                for x in range(0, SIDE + 1, 6)
-            ],
-        }
-        for y in range(north_of + 1, SIDE + 2, 20)
-    ]
-    write_plan([[WEST + x, SOUTH + y] for x, y in [(0, 0), (SIDE, 0), (SIDE, SIDE), (0, SIDE)]], required, lines)
+    xs, ys = range(0, SIDE + 1, 6), range(north_of + 1, SIDE + 2, 20)
+    write_plan(square(0, SIDE), required, flight_lines(xs, ys, altitude=lambda x, y: rng.uniform(30, 31)))
 
-    started = processor_seconds()
-    report = run().stdout
-    between = processor_seconds()
+    plain = run()
+    report = plain.stdout
     result = run("--repair", "out.json", "--max-climb", "10000")
-    seconds, plain_seconds = processor_seconds() - between, between - started
     assert result.returncode == 1 and result.stdout.startswith(report + "\n== Repair ==\n\n"), (name, result)
 
     thin = re.search(r"FAIL +([\d,]+) of", report)[1]
     first, *rest = result.stdout.split("== Repair ==\n\n")[1].splitlines()
-    print(f"{name}: {thin} thin. {first} It took {seconds:.1f} s, and the report alone {plain_seconds:.1f} s")
+    print(f"{name}: {thin} thin. {first} It took {result.seconds:.1f} s, and the report alone {plain.seconds:.1f} s")
     assert int(thin.replace(",", "")) >= 12_000, name
-    assert seconds < 40 * plain_seconds, name
+    assert result.seconds < 40 * plain.seconds, name
     if not rest:
         assert not os.path.exists("out.json")
         return None
@@ -125,7 +112,7 @@ def repair(name, peak, required, north_of=0, unrounded=0):
     climb, added = int(first.split()[1]), dict.fromkeys(line.split()[0] for line in rest if line.startswith("  "))
     expect_kept(climb, added)
     assert rest[len(added) : -2] == warnings_for("out.json", added, heights), name
-    not_nearest = expect_rounded(result.stdout, heights, added, unrounded, seconds)
+    not_nearest = expect_rounded(result, heights, added, unrounded)
     for written in ("out.json", "whole.json"):
         os.replace(written, "plan.json")
         # From high up, every frame has most of the cells, and a whole survey takes too long for a test.

@@ -11,42 +11,30 @@ import re
 import sys
 
 sys.dont_write_bytecode = True
-from inputs import CAMERA, SOUTH, WEST, processor_seconds, run, write_plan, write_terrain
+from inputs import Camera, flight_lines, run, square, write_plan, write_terrain
 
 CELLS = int(sys.argv[1]) if len(sys.argv) > 1 else 1000
 SIDE = CELLS * 3 // 10
 
 # Each frame is about 2 m long and 7 m wide, so a meter's climb hardly makes up for a move.
-CAMERA.update(focal_length_mm=40, sensor_along_mm=2, sensor_across_mm=6)
+camera = Camera(focal_length_mm=40, sensor_along_mm=2, sensor_across_mm=6)
 rng = random.Random("tight")
 write_terrain([[0] * CELLS] * CELLS, 0.3)
-lines = [
-    {
-        "heading": 90,
-        "photos": [
-            {
-                "name": f"{y}:{x}",
-                "east": WEST + x + rng.uniform(0, 1),
-                "north": SOUTH + y,
-                "altitude": rng.uniform(47, 50),
-            }
-            for x in range(-8, SIDE + 8, 8)
-        ],
-    }
-    for y in range(-3, SIDE + 6, 3)
-]
-write_plan([[WEST + x, SOUTH + y] for x, y in [(0, 0), (SIDE, 0), (SIDE, SIDE), (0, SIDE)]], 2, lines)
+lines = flight_lines(
+    range(-8, SIDE + 8, 8),
+    range(-3, SIDE + 6, 3),
+    altitude=lambda x, y: rng.uniform(47, 50),
+    drift=lambda: rng.uniform(0, 1),
+)
+write_plan(square(0, SIDE), 2, lines, camera)
 
-started = processor_seconds()
-run("--repair", "out.json")
-between = processor_seconds()
-report = run("--repair", "whole.json", "--whole-meters").stdout
-seconds, exact_seconds = processor_seconds() - between, between - started
+exact = run("--repair", "out.json")
+whole = run("--repair", "whole.json", "--whole-meters")
 
-unrounded = re.search(r"([\d,]+) photographs are left unrounded", report)[1]
-print(f"{unrounded} are left unrounded. It took {seconds:.1f} s, and the repair alone {exact_seconds:.1f} s")
+unrounded = re.search(r"([\d,]+) photographs are left unrounded", whole.stdout)[1]
+print(f"{unrounded} are left unrounded. It took {whole.seconds:.1f} s, and the repair alone {exact.seconds:.1f} s")
 assert int(unrounded.replace(",", "")) > 1000
-assert seconds < 8 * exact_seconds
+assert whole.seconds < 8 * exact.seconds
 
 os.replace("whole.json", "plan.json")
 assert run().returncode == 0

@@ -9,42 +9,29 @@ import random
 import sys
 
 sys.dont_write_bytecode = True
-from inputs import SOUTH, WEST, processor_seconds, run, write_plan, write_terrain
+from inputs import flight_lines, run, square, write_plan, write_terrain
 
 SIDE = 2000
 
 
 def survey(ground, *options):
-    """Flies over `ground`, which takes meters east and north. Returns the result and its seconds."""
+    """Flies over `ground`, which takes meters east and north."""
     centers = range(1, SIDE, 2)
     write_terrain([[round(ground(east, north), 1) for east in centers] for north in reversed(centers)], 2)
-    lines = [
-        {
-            "heading": 90,
-            "photos": [
-                {"name": f"{y}-{x}", "east": WEST + x, "north": SOUTH + y, "altitude": ground(x, y) + 100}
-                for x in range(3, SIDE, 20)
-            ],
-        }
-        for y in range(0, SIDE, 50)
-    ]
-    near, far = 100, SIDE - 100
-    write_plan([[WEST + x, SOUTH + y] for x, y in [(near, near), (far, near), (far, far), (near, far)]], 2, lines)
-
-    started = processor_seconds()
-    result = run(*options)
-    return result, processor_seconds() - started
+    lines = flight_lines(range(3, SIDE, 20), range(0, SIDE, 50), altitude=lambda x, y: ground(x, y) + 100)
+    write_plan(square(100, SIDE - 100), 2, lines)
+    return run(*options)
 
 
-_, plain_seconds = survey(lambda east, north: 2000)
+plain = survey(lambda east, north: 2000)
 
 
 def check(name, ground, exit_code, *options):
-    result, seconds = survey(ground, *options)
-    times = f"{name} took {seconds:.1f} s, and the plain {plain_seconds:.1f} s"
+    result = survey(ground, *options)
+    times = f"{name} took {result.seconds:.1f} s, and the plain {plain.seconds:.1f} s"
     print(times)
     assert result.returncode == exit_code, (name, result)
-    assert seconds < 8 * plain_seconds, times
+    assert result.seconds < 8 * plain.seconds, times
     return result
 
 
