@@ -22,7 +22,7 @@ pub spec fn after(frame: Frame, climb: Int) -> Frame {
 }
 
 // How many of the frames are above the ground and contain the cell, after the climb.
-pub spec fn views(terrain: Terrain, frames: [Frame], cell: Cell, climb: Int) -> Int {
+pub spec fn usable_views(terrain: Terrain, frames: [Frame], cell: Cell, climb: Int) -> Int {
   frames.count(frame => {
     not is_buried(after(frame, climb), terrain) and after(frame, climb).contains(cell)
   })
@@ -35,7 +35,7 @@ pub spec fn covers(
   needed: Int,
   climb: Int,
 ) -> Bool {
-  every patch in patches { views(terrain, frames, patch.cell(), climb) >= needed }
+  every patch in patches { usable_views(terrain, frames, patch.cell(), climb) >= needed }
 }
 
 // **Climbing never takes a cell out of a frame, or a camera into the ground.**
@@ -50,10 +50,16 @@ pub proof fn higher_is_no_worse(terrain: Terrain, frame: Frame, cell: Cell, low:
   }
 }
 
-pub proof fn views_never_fall(terrain: Terrain, frames: [Frame], cell: Cell, low: Int, high: Int) {
+pub proof fn usable_views_never_fall(
+  terrain: Terrain,
+  frames: [Frame],
+  cell: Cell,
+  low: Int,
+  high: Int,
+) {
   require low <= high
 
-  claim views(terrain, frames, cell, low) <= views(terrain, frames, cell, high)
+  claim usable_views(terrain, frames, cell, low) <= usable_views(terrain, frames, cell, high)
 
   prove every frame in frames {
     if not is_buried(after(frame, low), terrain) and after(frame, low).contains(cell) {
@@ -95,13 +101,14 @@ pub fn least(
 
   prove every patch in patches, a: Int, b: Int {
     if a <= b {
-      views(terrain, frames, patch.cell(), a) <= views(terrain, frames, patch.cell(), b)
+      usable_views(terrain, frames, patch.cell(), a)
+        <= usable_views(terrain, frames, patch.cell(), b)
     }
   } by {
-    views_never_fall(terrain, frames, patch.cell(), a, b)
+    usable_views_never_fall(terrain, frames, patch.cell(), a, b)
   }
 
-  if not thin_after(terrain, patches, frames, needed, limit).is_empty() { return none }
+  if not uncovered_after(terrain, patches, frames, needed, limit).is_empty() { return none }
 
   // Climbing never uncovers a patch. So the answer can be found by halving, and a patch that's
   // covered at a climb that's too low needn't be looked at again.
@@ -112,18 +119,18 @@ pub fn least(
     invariant low == 0 or not covers(terrain, patches, frames, needed, low - 1)
     invariant every patch in left { patches.has(patch) }
     invariant every patch in patches {
-      left.has(patch) or views(terrain, frames, patch.cell(), low) >= needed
+      left.has(patch) or usable_views(terrain, frames, patch.cell(), low) >= needed
     }
 
     middle = (low + high) / 2
-    thin = thin_after(terrain, left, frames, needed, middle)
-    if thin.is_empty() { high = middle } else { (low, left) = (middle + 1, thin) }
+    uncovered = uncovered_after(terrain, left, frames, needed, middle)
+    if uncovered.is_empty() { high = middle } else { (low, left) = (middle + 1, uncovered) }
   }
 
   high
 }
 
-fn thin_after(
+fn uncovered_after(
   terrain: Terrain,
   patches: [Patch],
   frames: [Frame],
@@ -133,11 +140,11 @@ fn thin_after(
   proved require has_room(frames, climb)
 
   claim every patch in result {
-    patches.has(patch) and views(terrain, frames, patch.cell(), climb) < needed
+    patches.has(patch) and usable_views(terrain, frames, patch.cell(), climb) < needed
   }
 
   claim every patch in patches {
-    result.has(patch) or views(terrain, frames, patch.cell(), climb) >= needed
+    result.has(patch) or usable_views(terrain, frames, patch.cell(), climb) >= needed
   }
 
   usable = frames.map(frame => raised(frame, climb)).filter(frame => is_clear(frame, terrain))

@@ -1,7 +1,7 @@
 // Draws a survey as text, with north at the top. Each square is two characters wide, which makes it
 // about square in a terminal: one for its coverage, and one for a gap's letter.
 import ./gap_list { letter }
-import ./gaps { Gap, Place }
+import ./gaps { CellIndex, Gap }
 import ./geometry { Point }
 import ./plan { Plan }
 import ./sides
@@ -11,10 +11,13 @@ import ./wording { meters }
 
 pub type MapSize = Int where it >= 1
 
-// The part of the grid that's drawn. A square is `step` cells on a side.
-data Layout { corner: Place, rows: Int, columns: Int, step: Int }
+// Where a square is on the map, counting from its top left.
+data Square { row: Int, column: Int }
 
-spec fn Layout.puts(self, row: Int, column: Int, square: Place) -> Bool {
+// The part of the grid that's drawn. A square is `step` cells on a side.
+data Layout { corner: CellIndex, rows: Int, columns: Int, step: Int }
+
+spec fn Layout.puts(self, row: Int, column: Int, square: Square) -> Bool {
   square.row * @step <= row - @corner.row < (square.row + 1) * @step
     and square.column * @step <= column - @corner.column < (square.column + 1) * @step
 }
@@ -29,8 +32,8 @@ pub fn draw(terrain: Terrain, plan: Plan, survey: Survey, gaps: [Gap], size: Map
   for row in 0..layout.rows {
     var line = ""
     for column in 0..layout.columns {
-      line.push_char(symbol(terrain, survey, layout, Place { row, column }))
-      line.push_char(labels.get(Place { row, column }) else ' ')
+      line.push_char(symbol(terrain, survey, layout, Square { row, column }))
+      line.push_char(labels.get(Square { row, column }) else ' ')
     }
 
     text.add("{line.trim_end()}\n")
@@ -71,7 +74,7 @@ fn Layout.around(survey: Survey, size: MapSize) -> Layout {
 
   step = max(bottom - top, right - left).ceil_div(size)
   Layout {
-    corner: Place { row: top, column: left },
+    corner: CellIndex { row: top, column: left },
     rows: (bottom - top).ceil_div(step),
     columns: (right - left).ceil_div(step),
     step,
@@ -79,7 +82,7 @@ fn Layout.around(survey: Survey, size: MapSize) -> Layout {
 }
 
 // A square shows its worst cell, so that shrinking the map never hides a gap.
-fn symbol(terrain: Terrain, survey: Survey, layout: Layout, square: Place) -> Char {
+fn symbol(terrain: Terrain, survey: Survey, layout: Layout, square: Square) -> Char {
   proved require terrain.fits(survey.inside)
 
   // **A square with a thin cell is never drawn as covered, or left blank.**
@@ -107,8 +110,8 @@ fn symbol(terrain: Terrain, survey: Survey, layout: Layout, square: Place) -> Ch
 }
 
 // Where letters compete for a square, a gap's comes before a camera's, and then the larger gap's.
-fn labels_for(terrain: Terrain, plan: Plan, gaps: [Gap], layout: Layout) -> Map<Place, Char> {
-  var worst_cells = List<(Place, Char)>(), cameras = List<(Place, Char)>()
+fn labels_for(terrain: Terrain, plan: Plan, gaps: [Gap], layout: Layout) -> Map<Square, Char> {
+  var worst_cells = List<(CellIndex, Char)>(), cameras = List<(CellIndex, Char)>()
   for index, gap in gaps {
     label = letter(index) else break
     worst_cells.push((gap.worst, label))
@@ -116,15 +119,15 @@ fn labels_for(terrain: Terrain, plan: Plan, gaps: [Gap], layout: Layout) -> Map<
     cell = terrain.cell(gap.worst.row, gap.worst.column)
     height = cell.height else continue
     for miss in sides.either_side(plan.photos, cell.area, height) {
-      cameras.push((place_of(terrain, miss.camera), label.lower_ascii()))
+      cameras.push((cell_under(terrain, miss.camera), label.lower_ascii()))
     }
   }
 
-  var labels = Map<Place, Char>()
-  for (place, label) in worst_cells + cameras {
-    square = Place {
-      row: (place.row - layout.corner.row).floor_div(layout.step),
-      column: (place.column - layout.corner.column).floor_div(layout.step),
+  var labels = Map<Square, Char>()
+  for (cell, label) in worst_cells + cameras {
+    square = Square {
+      row: (cell.row - layout.corner.row).floor_div(layout.step),
+      column: (cell.column - layout.corner.column).floor_div(layout.step),
     }
 
     if not labels.has(square) { labels[square] = label }
@@ -133,9 +136,9 @@ fn labels_for(terrain: Terrain, plan: Plan, gaps: [Gap], layout: Layout) -> Map<
   labels
 }
 
-// The place may be off the grid.
-fn place_of(terrain: Terrain, point: Point) -> Place {
-  Place {
+// The cell may be off the grid.
+fn cell_under(terrain: Terrain, point: Point) -> CellIndex {
+  CellIndex {
     row: (terrain.extent().north - point.north).floor_div(terrain.cell_size()),
     column: (point.east - terrain.extent().west).floor_div(terrain.cell_size()),
   }

@@ -7,10 +7,11 @@ import ./terrain { Terrain }
 pub data Gap {
   cells: Int,
   // The cell with the fewest photographs, and of those the highest.
-  worst: Place,
+  worst: CellIndex,
 }
 
-pub data Place { row: Int, column: Int }
+// Where a cell is in the terrain's grid.
+pub data CellIndex { row: Int, column: Int }
 
 // The largest gap comes first. Those of one size go from north to south.
 pub fn find(terrain: Terrain, survey: Survey) -> List<Gap> {
@@ -38,7 +39,7 @@ pub fn find(terrain: Terrain, survey: Survey) -> List<Gap> {
       invariant every c in 0..column { not is_waiting[row][c] }
 
       if is_waiting[row][column] {
-        gaps.push(take_gap(edit is_waiting, terrain, survey, Place { row, column }))
+        gaps.push(take_gap(edit is_waiting, terrain, survey, CellIndex { row, column }))
       }
     }
   }
@@ -54,7 +55,7 @@ fn take_gap(
   edit is_waiting: List<List<Bool>>,
   terrain: Terrain,
   survey: Survey,
-  start: Place,
+  start: CellIndex,
 ) -> Gap {
   proved require terrain.fits(is_waiting)
   proved require 0 <= start.row < terrain.rows(), 0 <= start.column < terrain.columns
@@ -67,20 +68,20 @@ fn take_gap(
   }
 
   is_hole = terrain.heights[start.row][start.column] is none
-  var gap = Gap { cells: 0, worst: start }, queue = Deque<Place>()
+  var gap = Gap { cells: 0, worst: start }, queue = Deque<CellIndex>()
   is_waiting[start.row][start.column] = false
   queue.push_back(start)
-  while queue.pop_front() is some(place) {
+  while queue.pop_front() is some(cell) {
     invariant gap.cells + queue.size + waiting(is_waiting) == waiting(old is_waiting)
 
     gap.cells += 1
-    if not is_hole and is_worse(terrain, survey, place, gap.worst) { gap.worst = place }
+    if not is_hole and is_worse(terrain, survey, cell, gap.worst) { gap.worst = cell }
 
-    for row in max(place.row - 1, 0)..min(place.row + 2, terrain.rows()) {
-      for column in max(place.column - 1, 0)..min(place.column + 2, terrain.columns) {
+    for row in max(cell.row - 1, 0)..min(cell.row + 2, terrain.rows()) {
+      for column in max(cell.column - 1, 0)..min(cell.column + 2, terrain.columns) {
         if is_waiting[row][column] and (terrain.heights[row][column] is none) == is_hole {
           is_waiting[row][column] = false
-          queue.push_back(Place { row, column })
+          queue.push_back(CellIndex { row, column })
         }
       }
     }
@@ -89,11 +90,11 @@ fn take_gap(
   gap
 }
 
-fn is_worse(terrain: Terrain, survey: Survey, place: Place, other: Place) -> Bool {
-  rank(terrain, survey, place) < rank(terrain, survey, other)
+fn is_worse(terrain: Terrain, survey: Survey, cell: CellIndex, other: CellIndex) -> Bool {
+  rank(terrain, survey, cell) < rank(terrain, survey, other)
 }
 
-fn rank(terrain: Terrain, survey: Survey, place: Place) -> (Int, Int) {
-  height = terrain.heights[place.row][place.column] else panic("holes aren't ranked")
-  (survey.counts[place.row][place.column], -height)
+fn rank(terrain: Terrain, survey: Survey, cell: CellIndex) -> (Int, Int) {
+  height = terrain.heights[cell.row][cell.column] else panic("holes aren't ranked")
+  (survey.counts[cell.row][cell.column], -height)
 }

@@ -45,11 +45,11 @@ test "every thin cell is in one gap" (grid: [[Ground; 4]; 4]) {
 
 // A slow model. Each thin cell starts with its own label, and takes any lower one from a neighbor
 // of its kind until none changes. So the groups come out from north to south.
-fn groups_of(terrain: Terrain, survey: Survey) -> List<List<Place>> {
+fn groups_of(terrain: Terrain, survey: Survey) -> List<List<CellIndex>> {
   thin = List
-    .filled_by(16, at => Place { row: at / 4, column: at % 4 })
-    .filter(place => survey.is_thin(place.row, place.column))
-  is_hole = thin.map(place => terrain.heights[place.row][place.column] is none)
+    .filled_by(16, at => CellIndex { row: at / 4, column: at % 4 })
+    .filter(cell => survey.is_thin(cell.row, cell.column))
+  is_hole = thin.map(cell => terrain.heights[cell.row][cell.column] is none)
   var labels = List.filled_by(thin.size, i => i)
   for _ in thin {
     for i, a in thin {
@@ -60,8 +60,8 @@ fn groups_of(terrain: Terrain, survey: Survey) -> List<List<Place>> {
     }
   }
 
-  var groups = Map<Int, List<Place>>()
-  for i, place in thin { groups.get_or_insert(labels[i], []).push(place) }
+  var groups = Map<Int, List<CellIndex>>()
+  for i, cell in thin { groups.get_or_insert(labels[i], []).push(cell) }
   groups.values()
 }
 

@@ -91,27 +91,27 @@ fn is_about(micrometers: Int, meters: F64) -> Bool {
   (F64(micrometers) - meters * 1e6).abs() <= 0.52
 }
 
-// What README.md gives for each place, apart from `name` and `note`.
-table Place  | documented: Str {
-  plan       | "camera boundary required_photos lines forward_overlap side_overlap"
-  camera     | "focal_length_mm sensor_along_mm sensor_across_mm"
-  line       | "heading photos"
-  photograph | "east north altitude"
+// What README.md gives for each kind of object, apart from `name` and `note`.
+table ObjectKind | documented: Str {
+  plan           | "camera boundary required_photos lines forward_overlap side_overlap"
+  camera         | "focal_length_mm sensor_along_mm sensor_across_mm"
+  line           | "heading photos"
+  photograph     | "east north altitude"
 }
 
 // An object in a plan's JSON. `path` is what goes before the name of a field of it.
-data Object { place: Place, path: Text }
+data Object { kind: ObjectKind, path: Text }
 
 // They're in the order that they're written.
 fn objects_in(file: PlanFile) -> List<Object> {
   var objects: List<Object> = [
-    Object { place: :plan, path: "" },
-    Object { place: :camera, path: "camera." },
+    Object { kind: :plan, path: "" },
+    Object { kind: :camera, path: "camera." },
   ]
   for i, line in file.lines {
-    objects.push(Object { place: :line, path: "lines[{i}]." })
+    objects.push(Object { kind: :line, path: "lines[{i}]." })
     for j in 0..line.photos.size {
-      objects.push(Object { place: :photograph, path: "lines[{i}].photos[{j}]." })
+      objects.push(Object { kind: :photograph, path: "lines[{i}].photos[{j}]." })
     }
   }
 
@@ -134,13 +134,13 @@ test "a field is refused wherever README.md doesn't give it, whatever it holds" 
   file = with_unique_names(drawn)
   objects = objects_in(file)
   at = position % objects.size
-  Object { place, path } = objects[at]
+  Object { kind, path } = objects[at]
 
-  // Another place's field is the likeliest mistake.
-  names = Place.all.flat_map(each => each.documented.words().map(word => "{word}"))
+  // Another kind's field is the likeliest mistake.
+  names = ObjectKind.all.flat_map(each => each.documented.words().map(word => "{word}"))
   for name in names + ["Note", drawn_name] {
-    if name is "name" | "note" or place.documented.words().has(name) { continue }
-    message = "{json.quote(path + name)}: isn't a field of a {place.name}"
+    if name is "name" | "note" or kind.documented.words().has(name) { continue }
+    message = "{json.quote(path + name)}: isn't a field of a {kind.name}"
     expect read(with_field(file, at, name, value.tree().json())) fails e and e.message == message
   }
 }
@@ -154,7 +154,7 @@ test "a name or a note changes nothing, and has to be text" (
   objects = objects_in(file)
   at = position % objects.size
   for field in ["name", "note"] {
-    if field == "name" and objects[at].place is :photograph { continue }
+    if field == "name" and objects[at].kind is :photograph { continue }
     expect read(with_field(file, at, field, json.quote(label))) == read(json.encode(file))
     for other in ["7", "null", `["a"]`, `{"tilt": 20}`] {
       expect read(with_field(file, at, field, other)) fails e

@@ -2,11 +2,11 @@
 import json
 
 // Any of them may also have a `name` and a `note`. Only the older checker reads the two overlaps.
-table Place  | fields: Str {
-  plan       | "camera boundary required_photos lines forward_overlap side_overlap"
-  camera     | "focal_length_mm sensor_along_mm sensor_across_mm"
-  line       | "heading photos"
-  photograph | "name east north altitude"
+table ObjectKind | fields: Str {
+  plan           | "camera boundary required_photos lines forward_overlap side_overlap"
+  camera         | "focal_length_mm sensor_along_mm sensor_across_mm"
+  line           | "heading photos"
+  photograph     | "name east north altitude"
 }
 
 pub data FieldError { message: Text }
@@ -29,13 +29,13 @@ pub fn check(text: Str) {
   }
 }
 
-fn check_object(object: json.Node, place: Place, prefix: Str) {
+fn check_object(object: json.Node, kind: ObjectKind, prefix: Str) {
   for field in object.as_object() else json.no_members {
-    if place.fields.words().has(field.name) { continue }
+    if kind.fields.words().has(field.name) { continue }
 
     path = json.quote(prefix + field.name)
     if field.name is not "name" | "note" {
-      fail FieldError { message: "{path}: isn't a field of a {place.name}" }
+      fail FieldError { message: "{path}: isn't a field of a {kind.name}" }
     }
 
     if field.value.as_text() is none { fail FieldError { message: "{path}: must be a string" } }

@@ -3,7 +3,7 @@ part proofs/repair
 
 import ./choice
 import ./clearance { Warning, are_warnings_for, find_warnings, is_buried, is_clear }
-import ./climbs { Climb, after, covers, has_room, higher_is_no_worse, raised, views }
+import ./climbs { Climb, after, covers, has_room, higher_is_no_worse, raised, usable_views }
 import ./frame { Frame }
 import ./geometry { Cell, meter }
 import ./patches { Patch, find_thin }
@@ -92,23 +92,24 @@ pub fn find(
   }
 
   if survey.passes() { return :not_needed }
-  thin = thin_patches(terrain, plan, survey) else return :has_hole
+  patches = thin_patches(terrain, plan, survey) else return :has_hole
   every_place = places.find(plan)
-  climb = least_climb(terrain, plan, thin, frames_of(every_place), limit) else return :beyond_limit
-  var chosen = choose_places(terrain, plan, thin, every_place, climb)
+  climb =
+    least_climb(terrain, plan, patches, frames_of(every_place), limit) else return :beyond_limit
+  var chosen = choose_places(terrain, plan, patches, every_place, climb)
   if in_whole_meters {
     originals = plan.photos.map(photo => raised(photo.frame, climb))
-    chosen = to_whole_meters(terrain, thin, originals, plan.required_photos, chosen)
-    proof thin_patches_are_gaps(terrain, plan, thin, climb, originals, chosen)
+    chosen = to_whole_meters(terrain, patches, originals, plan.required_photos, chosen)
+    proof thin_patches_are_gaps(terrain, plan, patches, climb, originals, chosen)
   }
 
   added = chosen.map(place => place.photo)
   :found(Repair {
-    plan: repaired(terrain, plan, thin, chosen, climb),
+    plan: repaired(terrain, plan, patches, chosen, climb),
     climb,
     added,
     warnings: find_warnings(terrain, added),
-    climb_alone: least_climb(terrain, plan, thin, [], limit),
+    climb_alone: least_climb(terrain, plan, patches, [], limit),
   })
 }
 
@@ -146,7 +147,7 @@ spec fn would_pass(terrain: Terrain, plan: Plan, extra: [Frame], climb: Int) -> 
     and every row in 0..terrain.rows(), column in 0..terrain.columns {
       cell = terrain.cell(row, column)
       if plan.boundary.includes(cell.area) {
-        views(terrain, plan.frames() + extra, cell, climb) >= plan.required_photos
+        usable_views(terrain, plan.frames() + extra, cell, climb) >= plan.required_photos
       }
     }
 }
@@ -156,32 +157,32 @@ fn frames_of(some_places: [Place]) -> List<Frame> { some_places.map(place => pla
 fn least_climb(
   terrain: Terrain,
   plan: Plan,
-  thin: [Patch],
+  patches: [Patch],
   extra: [Frame],
   limit: Climb,
 ) -> Climb? {
-  proved require is_accepted(terrain, plan), are_the_thin_cells(thin, terrain, plan)
+  proved require is_accepted(terrain, plan), are_the_thin_cells(patches, terrain, plan)
 
   claim is_least(result, terrain, plan, extra, limit)
 
   prove every climb: Int {
     if climb >= 0 and has_room(plan.frames() + extra, climb) {
       would_pass(terrain, plan, extra, climb)
-        == covers(terrain, thin, plan.frames() + extra, plan.required_photos, climb)
+        == covers(terrain, patches, plan.frames() + extra, plan.required_photos, climb)
     }
   } by {
-    thin_cells_decide(terrain, plan, thin, extra, climb)
+    thin_cells_decide(terrain, plan, patches, extra, climb)
   }
 
   frames = plan.frames() + extra
-  climbs.least(terrain, thin, frames, plan.required_photos, climbs.highest(frames, limit))
+  climbs.least(terrain, patches, frames, plan.required_photos, climbs.highest(frames, limit))
 }
 
 // The places that it returns have been raised.
 fn choose_places(
   terrain: Terrain,
   plan: Plan,
-  thin: [Patch],
+  patches: [Patch],
   every_place: [Place],
   climb: Climb,
 ) -> List<Place> {
@@ -194,11 +195,11 @@ fn choose_places(
     .map(place => Place { ..place, photo: raised_photo(place.photo, climb) })
     .filter(place => is_clear(place.photo.frame, terrain))
   frames = plan.photos.map(photo => raised(photo.frame, climb))
-  choice.choose(find_thin(thin, frames, plan.required_photos), usable)
+  choice.choose(find_thin(patches, frames, plan.required_photos), usable)
 }
 
-fn repaired(terrain: Terrain, plan: Plan, thin: [Patch], chosen: [Place], climb: Climb) -> Plan {
-  proved require is_accepted(terrain, plan), are_the_thin_cells(thin, terrain, plan)
+fn repaired(terrain: Terrain, plan: Plan, patches: [Patch], chosen: [Place], climb: Climb) -> Plan {
+  proved require is_accepted(terrain, plan), are_the_thin_cells(patches, terrain, plan)
   proved require has_room(plan.frames(), climb)
   proved require every place in chosen { not is_buried(place.photo.frame, terrain) }
 
@@ -209,12 +210,12 @@ fn repaired(terrain: Terrain, plan: Plan, thin: [Patch], chosen: [Place], climb:
   flight = Plan { ..plan, photos: merged(plan.photos, climb, chosen) }
 
   // That the choice covers them, after any rounding, isn't proved. So it's checked.
-  if not find_thin(thin, flight.frames(), plan.required_photos).is_empty() {
+  if not find_thin(patches, flight.frames(), plan.required_photos).is_empty() {
     panic("the places that were chosen cover every thin cell")
   }
 
   proof climbing_keeps(terrain, plan, climb)
-  prove every patch in thin {
+  prove every patch in patches {
     flight.frames().count(frame => frame.contains(patch.cell())) >= plan.required_photos
   }
 
@@ -231,22 +232,22 @@ fn repaired(terrain: Terrain, plan: Plan, thin: [Patch], chosen: [Place], climb:
 fn thin_patches(terrain: Terrain, plan: Plan, survey: Survey) -> List<Patch>? {
   proved require survey.is_of(terrain, plan)
 
-  claim if result is some(thin) { are_the_thin_cells(thin, terrain, plan) }
+  claim if result is some(patches) { are_the_thin_cells(patches, terrain, plan) }
   claim (result is none) == any row in 0..terrain.rows(), column in 0..terrain.columns {
     survey.is_thin(row, column) and terrain.cell(row, column).height is none
   }
 
-  var thin = List<Patch>()
+  var patches = List<Patch>()
   for row in 0..terrain.rows() {
     for column in 0..terrain.columns {
       if survey.is_thin(row, column) {
         cell = terrain.cell(row, column)
-        thin.push(Patch { area: cell.area, height: try cell.height })
+        patches.push(Patch { area: cell.area, height: try cell.height })
       }
     }
   }
 
-  thin
+  patches
 }
 
 fn raised_photo(photo: Photo, climb: Climb) -> Photo {

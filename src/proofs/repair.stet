@@ -1,15 +1,15 @@
 // Why a repair only has to look at the cells that were thin.
 part of repair
 
-spec fn are_the_thin_cells(thin: [Patch], terrain: Terrain, plan: Plan) -> Bool {
+spec fn are_the_thin_cells(patches: [Patch], terrain: Terrain, plan: Plan) -> Bool {
   (every row in 0..terrain.rows(), column in 0..terrain.columns {
     cell = terrain.cell(row, column)
     if plan.boundary.includes(cell.area) {
       plan.photos.count(photo => photo.frame.contains(cell)) >= plan.required_photos
-        or thin.any(patch => patch.cell() == cell)
+        or patches.any(patch => patch.cell() == cell)
     }
   })
-    and every patch in thin {
+    and every patch in patches {
       plan.boundary.includes(patch.area)
         and any row in 0..terrain.rows(), column in 0..terrain.columns {
           patch.cell() == terrain.cell(row, column)
@@ -38,19 +38,19 @@ proof fn climbing_keeps(terrain: Terrain, plan: Plan, climb: Int) {
 proof fn thin_cells_decide(
   terrain: Terrain,
   plan: Plan,
-  thin: [Patch],
+  patches: [Patch],
   extra: [Frame],
   climb: Int,
 ) {
-  require is_accepted(terrain, plan), are_the_thin_cells(thin, terrain, plan)
+  require is_accepted(terrain, plan), are_the_thin_cells(patches, terrain, plan)
   require climb >= 0, has_room(plan.frames() + extra, climb)
 
   claim would_pass(terrain, plan, extra, climb)
-    == covers(terrain, thin, plan.frames() + extra, plan.required_photos, climb)
+    == covers(terrain, patches, plan.frames() + extra, plan.required_photos, climb)
 
   climbing_keeps(terrain, plan, climb)
   prove every cell: Cell {
-    views(terrain, plan.frames() + extra, cell, climb)
+    usable_views(terrain, plan.frames() + extra, cell, climb)
       >= plan.photos.count(photo => after(photo.frame, climb).contains(cell))
   }
 }
@@ -68,21 +68,21 @@ spec fn has_no_more_views(all: [Photo], photos: [Photo], climb: Int, chosen: [Pl
 proof fn thin_patches_are_gaps(
   terrain: Terrain,
   plan: Plan,
-  thin: [Patch],
+  patches: [Patch],
   climb: Int,
   originals: [Frame],
   chosen: [Place],
 ) {
-  require are_the_thin_cells(thin, terrain, plan)
+  require are_the_thin_cells(patches, terrain, plan)
   require originals == plan.photos.map(photo => after(photo.frame, climb))
-  require are_stuck(chosen, terrain, thin, originals, plan.required_photos)
+  require are_stuck(chosen, terrain, patches, originals, plan.required_photos)
 
   claim every photos: List<Photo> {
     if has_no_more_views(photos, plan.photos, climb, chosen) {
       none_can_be_rounded(chosen.map(place => place.photo), terrain, Plan { ..plan, photos })
     }
   } by {
-    prove every patch in thin, place in chosen, frame: Frame {
+    prove every patch in patches, place in chosen, frame: Frame {
       if originals.count(each => patch.is_in(each)) + views_after(chosen, place, frame, patch)
           < plan.required_photos {
         leaves_a_gap(terrain, Plan { ..plan, photos }, place.photo.frame, frame)
