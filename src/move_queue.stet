@@ -1,6 +1,5 @@
 // The moves that rounding has yet to make, as positions in its list. A move that would leave a cell
 // thin waits on that cell, since trying them all again after each one would take too long.
-import ./choice { positions }
 
 pub type Queue { ready: Heap<Size>, waiting: Map<Size, List<Size>> }
 
@@ -18,7 +17,7 @@ pub fn Queue.of(moves: Size) -> Queue {
   claim every m in 0..moves { result.has(m) }
   claim every m: Size, c: Size { not result.is_waiting(m, c) }
 
-  Queue { ready: Heap.of(positions(moves), is_earlier), waiting: Map() }
+  Queue { ready: Heap.of(List.filled_by(moves, move => Size(move)), is_earlier), waiting: Map() }
 }
 
 // Takes the earliest that isn't waiting.

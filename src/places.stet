@@ -13,6 +13,8 @@ pub table Step   | quarters: Int | letter: Str {
 // `after` is the position, in the plan's list, of the photograph before it.
 pub data Place { after: Size, step: Step, photo: Photo }
 
+pub fn frames_of(places: [Place]) -> List<Frame> { places.map(place => place.photo.frame) }
+
 // They're in the plan's order, and include those that are in the ground.
 pub fn find(plan: Plan) -> List<Place> {
   // **A place is on the way from one photograph to the next on its line.**

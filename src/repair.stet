@@ -7,7 +7,7 @@ import ./climbs { Climb, after, covers, has_room, higher_is_no_worse, raised, us
 import ./frame { Frame }
 import ./geometry { Cell, meter }
 import ./patches { Patch, find_thin }
-import ./places { Place }
+import ./places { Place, frames_of }
 import ./plan { Photo, Plan }
 import ./rounding { are_stuck, is_a_move, is_within_a_meter, to_whole_meters, views_after }
 import ./survey { Survey, is_accepted, is_covered }
@@ -151,8 +151,6 @@ spec fn would_pass(terrain: Terrain, plan: Plan, extra: [Frame], climb: Int) -> 
       }
     }
 }
-
-fn frames_of(some_places: [Place]) -> List<Frame> { some_places.map(place => place.photo.frame) }
 
 fn least_climb(
   terrain: Terrain,

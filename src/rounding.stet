@@ -1,12 +1,11 @@
 // Moves a repair's added photographs to whole meters. A repair has little to spare, so the nearest
 // meters can take a cell out of a frame, or a camera into the ground.
-import ./choice { cells_in_each }
 import ./clearance { is_buried, is_clear }
 import ./frame { Frame }
 import ./geometry { Point, max_coordinate, max_height, meter }
 import ./move_queue { Queue }
-import ./patches { Patch, Thin, find_thin }
-import ./places { Place }
+import ./patches { Patch, Thin, cells_in_each, find_thin }
+import ./places { Place, frames_of }
 import ./plan { Photo }
 import ./terrain { Terrain }
 
@@ -117,7 +116,7 @@ fn round_in_turn(terrain: Terrain, thin: [Thin], chosen: [Place]) -> List<Place>
   claim result.size == chosen.size
   claim every i in 0..chosen.size { may_replace(result[i], chosen[i], terrain) }
 
-  cells_in = cells_in_each(thin, chosen)
+  cells_in = cells_in_each(thin, frames_of(chosen))
   var spare = spare_photos(thin, cells_in), rounded = List<Place>()
   for at, place in chosen {
     to_keep = cells_in[at].filter(cell => spare[cell] == 0)
@@ -150,8 +149,8 @@ fn round_the_rest(terrain: Terrain, thin: [Thin], places: [Place]) -> List<Place
   moves = moves_for(terrain, places)
   if moves.is_empty() { return copy places }
 
-  cells_before = cells_in_each(thin, places)
-  cells_after = cells_in_each(thin, moves.map(move => moved(places[move.at], move.frame)))
+  cells_before = cells_in_each(thin, frames_of(places))
+  cells_after = cells_in_each(thin, moves.map(move => move.frame))
   var spare = spare_photos(thin, cells_before), rounded = copy places
   var queue = Queue.of(moves.size)
   while queue.pop() is some(next) {
