@@ -9,7 +9,7 @@ import ./geometry { Cell, meter }
 import ./patches { Patch, find_thin }
 import ./places { Place, frames_of }
 import ./plan { Photo, Plan }
-import ./rounding { are_stuck, is_a_move, is_within_a_meter, to_whole_meters, views_after }
+import ./rounding { are_stuck, is_a_move, to_whole_meters, views_after }
 import ./survey { Survey, is_accepted, is_covered }
 import ./terrain { Terrain }
 
@@ -60,7 +60,7 @@ pub fn find(
       plan.photos.any(photo => is_raised(each, photo, repair.climb))
         or places.find(plan).any(place => {
           if in_whole_meters {
-            is_within_a_meter(each, place.photo, repair.climb)
+            is_raised_within_a_meter(each, place.photo, repair.climb)
           } else {
             is_raised(each, place.photo, repair.climb)
           }
@@ -117,6 +117,16 @@ spec fn is_raised(photo: Photo, original: Photo, climb: Int) -> Bool {
   photo.frame.altitude == original.frame.altitude + climb * meter
     and original
       == Photo { ..photo, frame: Frame { ..photo.frame, altitude: original.frame.altitude } }
+}
+
+// The same, but east, north and altitude may each be off by up to a meter.
+spec fn is_raised_within_a_meter(photo: Photo, original: Photo, climb: Int) -> Bool {
+  (here, there) = (photo.frame, original.frame)
+  (photo.name, photo.line) == (original.name, original.line)
+    and (here.camera, here.heading) == (there.camera, there.heading)
+    and (here.position.east - there.position.east).abs() <= meter
+    and (here.position.north - there.position.north).abs() <= meter
+    and (here.altitude - (there.altitude + climb * meter)).abs() <= meter
 }
 
 spec fn none_can_be_rounded(added: [Photo], terrain: Terrain, plan: Plan) -> Bool {

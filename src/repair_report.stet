@@ -5,7 +5,7 @@ import ./climbs { Climb }
 import ./geometry { to_meters }
 import ./plan { Photo }
 import ./repair { Outcome, Repair }
-import ./rounding { is_whole }
+import ./whole_meters { is_whole }
 import ./wording { counted, meters }
 
 pub fn describe(outcome: Outcome, limit: Climb, in_whole_meters: Bool) -> Text {
