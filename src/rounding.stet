@@ -1,5 +1,15 @@
 // Moves a repair's added photographs to whole meters. A repair has little to spare, so the nearest
-// meters can take a cell out of a frame, or a camera into the ground.
+// meters can take a cell out of a frame, or a camera into the ground. If they would, the
+// photographs are moved one at a time, in two rounds.
+//
+// The first round is quick, and settles most of them. It ignores the cells that a move gains, since
+// finding those takes a search for every position that might be tried. Its counts can only be too
+// low, so its moves are safe, but it may leave decimals where whole meters would do.
+//
+// The report says that a photograph is unrounded "so that the plan passes". To make that true, the
+// second round counts exactly, and pays for those searches on just the photographs that are left.
+part proofs/rounding
+
 import ./clearance { is_buried, is_clear }
 import ./frame { Frame }
 import ./move_queue { Queue }
@@ -33,7 +43,7 @@ pub fn to_whole_meters(
   }
 
   // **One is left unrounded only if no whole meters would do,** with the rest where they end up.
-  claim are_stuck(result, terrain, patches, originals, needed)
+  claim are_stuck(result, terrain, find_thin(patches, originals, needed))
 
   rounded = chosen.map(place => nearest(place.photo.frame))
   if rounded.all(frame => is_clear(frame, terrain))
@@ -59,20 +69,11 @@ spec fn are_kept_or_moved(after: [Place], before: [Place], terrain: Terrain) -> 
   }
 }
 
-// Whether each such move of each of the places would leave a patch thin.
-pub spec fn are_stuck(
-  places: [Place],
-  terrain: Terrain,
-  patches: [Patch],
-  originals: [Frame],
-  needed: Int,
-) -> Bool {
+// Whether each such move of each of the places would leave a cell with fewer than it lacks.
+pub spec fn are_stuck(places: [Place], terrain: Terrain, thin: [Thin]) -> Bool {
   every place in places, frame: Frame {
     if is_a_move(place.photo.frame, frame, terrain) {
-      any patch in patches {
-        originals.count(each => patch.is_in(each)) + views_after(places, place, frame, patch)
-          < needed
-      }
+      any cell in thin { views_after(places, place, frame, cell.patch) < cell.lacks }
     }
   }
 }
@@ -86,8 +87,8 @@ pub spec fn views_after(places: [Place], one: Place, frame: Frame, patch: Patch)
   views(places, patch) - Int(patch.is_in(one.photo.frame)) + Int(patch.is_in(frame))
 }
 
-// Gives each place one turn, and doesn't count the cells that others gain by moving. A place stays
-// where it is if every position in whole meters would then lose a cell.
+// The first round gives each photograph one turn, to go to the closest whole meters that lose no
+// needed cell.
 fn round_in_turn(terrain: Terrain, thin: [Thin], chosen: [Place]) -> List<Place> {
   claim are_kept_or_moved(result, chosen, terrain)
 
@@ -96,9 +97,8 @@ fn round_in_turn(terrain: Terrain, thin: [Thin], chosen: [Place]) -> List<Place>
   for at, place in chosen {
     if is_whole(place.photo.frame) { continue }
 
-    to_keep = cells_in[at].filter(cell => spare[cell] == 0)
     frame = whole_frames_near(place.photo.frame).first_where(each => {
-      is_clear(each, terrain) and to_keep.all(cell => thin[cell].patch.is_in(each))
+      is_clear(each, terrain) and needed_cell_lost(thin, spare, cells_in[at], each) is none
     }) else place.photo.frame
 
     for cell in cells_in[at] {
@@ -114,14 +114,11 @@ fn round_in_turn(terrain: Terrain, thin: [Thin], chosen: [Place]) -> List<Place>
 // A position in whole meters, above the ground, for the photograph that's `at` in a list.
 data Move { at: Size, frame: Frame }
 
-// Makes the first move that leaves no cell thin, again and again, until there's none.
+// The second round makes the first move that loses no needed cell, again and again, until there's
+// none. A cell that one move gains may free an earlier move that was waiting on it.
 fn round_the_rest(terrain: Terrain, thin: [Thin], places: [Place]) -> List<Place> {
   claim are_kept_or_moved(result, places, terrain)
-  claim every place in result, frame: Frame {
-    if is_a_move(place.photo.frame, frame, terrain) {
-      any cell in thin { views_after(result, place, frame, cell.patch) < cell.lacks }
-    }
-  }
+  claim are_stuck(result, terrain, thin)
 
   moves = moves_for(terrain, places)
   if moves.is_empty() { return copy places }
@@ -131,32 +128,14 @@ fn round_the_rest(terrain: Terrain, thin: [Thin], places: [Place]) -> List<Place
   var spare = spare_photos(thin, cells_before), rounded = copy places
   var queue = Queue.of(moves.size)
   while queue.pop() is some(next) {
-    invariant spare.size == thin.size and are_kept_or_moved(rounded, places, terrain)
-    invariant every c in 0..thin.size { spare[c] == views(rounded, thin[c].patch) - thin[c].lacks }
-
-    // No move is forgotten, and one that's waiting would still leave its cell thin.
-    invariant every m in 0..moves.size {
-      is_whole(rounded[moves[m].at].photo.frame) or queue.has(m)
-    }
-
-    invariant every m in 0..moves.size, c: Size {
-      if queue.is_waiting(m, c) {
-        c < thin.size
-          and spare[c] <= 0
-          and thin[c].patch.is_in(places[moves[m].at].photo.frame)
-          and not thin[c].patch.is_in(moves[m].frame)
-      }
-    }
+    invariant are_kept_or_moved(rounded, places, terrain) and is_up_to_date(spare, thin, rounded)
+    invariant forgets_no_move(queue, moves, rounded)
+    invariant waits_only_on_needed_cells(queue, moves, places, thin, spare)
 
     move = moves[next]
     if is_whole(rounded[move.at].photo.frame) { continue }
 
-    needed_cell = cells_before[move.at].first_where(cell => {
-      spare[cell] == 0 and not thin[cell].patch.is_in(move.frame)
-    })
-
-    if needed_cell is some(cell) {
-      proof count_of_positive(cells_before[move.at], cell)
+    if needed_cell_lost(thin, spare, cells_before[move.at], move.frame) is some(cell) {
       queue.wait(next, cell)
       continue
     }
@@ -169,26 +148,13 @@ fn round_the_rest(terrain: Terrain, thin: [Thin], places: [Place]) -> List<Place
     queue.wake(cells_after[next])
   }
 
-  // Each move that's left is waiting on a cell that it would leave thin.
-  prove every m in 0..moves.size {
-    place = rounded[moves[m].at]
-    is_whole(place.photo.frame) or any cell in thin {
-      views_after(rounded, place, moves[m].frame, cell.patch) < cell.lacks
-    }
-  }
-
+  proof stuck_once_all_wait(queue, moves, places, rounded, terrain, thin, spare)
   rounded
 }
 
 // Those of the unrounded photographs, in the plan's order, and each one's closest first.
 fn moves_for(terrain: Terrain, places: [Place]) -> List<Move> {
-  claim every move in result {
-    move.at < places.size and is_a_move(places[move.at].photo.frame, move.frame, terrain)
-  }
-
-  claim every at in 0..places.size, frame: Frame {
-    if is_a_move(places[at].photo.frame, frame, terrain) { result.has(Move { at, frame }) }
-  }
+  claim are_the_moves_of(result, places, terrain)
 
   var moves = List<Move>()
   for at, place in places {
@@ -202,6 +168,19 @@ fn moves_for(terrain: Terrain, places: [Place]) -> List<Move> {
   }
 
   moves
+}
+
+// A photograph has `cells`. If it went to `frame`, this is the first of them that it would lose,
+// and that has no photograph to spare.
+fn needed_cell_lost(thin: [Thin], spare: [Int], cells: [Size], frame: Frame) -> Size? {
+  claim if result is some(cell) {
+    cells.count_of(cell) > 0
+      and cell < min(thin.size, spare.size)
+      and spare[cell] == 0
+      and not thin[cell].patch.is_in(frame)
+  }
+
+  cells.first_where(cell => spare[cell] == 0 and not thin[cell].patch.is_in(frame))
 }
 
 // How many photographs each cell can afford to lose, given the cells in each added one.

@@ -75,7 +75,7 @@ proof fn thin_patches_are_gaps(
 ) {
   require are_the_thin_cells(patches, terrain, plan)
   require originals == plan.photos.map(photo => after(photo.frame, climb))
-  require are_stuck(chosen, terrain, patches, originals, plan.required_photos)
+  require are_stuck(chosen, terrain, find_thin(patches, originals, plan.required_photos))
 
   claim every photos: List<Photo> {
     if has_no_more_views(photos, plan.photos, climb, chosen) {
