@@ -59,11 +59,10 @@ fn read_terrain(file: cli.File) -> Terrain {
   ascii_grid.read(text) catch e { fail BadInput { message: "{file}: {e.message}" } }
 }
 
-// `details` goes after the table. `repaired` is the plan to save, if a repair was asked for and
-// found.
-data Judged { verdict: Verdict, details: Text, repaired: Text? = none }
+// `text` is the JSON that `flight` was read from.
+data Judged { text: Text, flight: Plan, survey: Survey, verdict: Verdict }
 
-fn judge(terrain: Terrain, file: cli.File, options: Options) -> Judged {
+fn judge(terrain: Terrain, file: cli.File) -> Judged {
   // **The verdict is that of the one survey, over this terrain,** whatever the older checker says.
   claim Survey.of.calls.size <= 1
   claim before Survey.of(ground, flight) { ground == terrain and plan.read returned flight }
@@ -72,50 +71,27 @@ fn judge(terrain: Terrain, file: cli.File, options: Options) -> Judged {
     any Survey.of returned survey { result.verdict.passes == survey.passes() }
   }
 
-  // **A plan that's offered as a repair is accepted, and passes over this terrain.**
-  claim if succeeds and result.repaired is some(written) {
-    plan.read(written) succeeds
-      and is_accepted(terrain, plan.read(written))
-      and is_covered(terrain, plan.read(written))
+  claim if succeeds {
+    any plan.read returned flight { result.flight == flight }
   }
 
-  // It's the one that `repair.find` gave for this plan and options, so its claims apply.
-  claim before repair.find(ground, flight, _, limit, in_whole_meters) {
-    ground == terrain
-      and plan.read returned flight
-      and limit == options.max_climb
-      and in_whole_meters == options.whole_meters
-  }
-
-  claim if succeeds and result.repaired is some(written) {
-    any repair.find returned outcome {
-      outcome is :found(found) and plan.read(written) == found.plan
-    }
+  claim if succeeds {
+    is_accepted(terrain, result.flight) and result.survey.is_of(terrain, result.flight)
   }
 
   text = read_text(file)
   flight = plan.read(text) catch e { fail BadInput { message: "{file}: {e.message}" } }
   survey = Survey.of(terrain, flight) catch e { fail BadInput { message: "{file}: {e.message()}" } }
   verdict = Verdict.of("{file}", survey, old_checker.ask(text, terrain, survey))
-  details = if verdict.passes { "" } else { gap_report(terrain, flight, survey, verdict, options) }
-  if options.repair is none { return Judged { verdict, details } }
-
-  outcome = repair.find(terrain, flight, survey, options.max_climb, options.whole_meters)
-  Judged {
-    verdict,
-    details: details + repair_report.describe(outcome, options.max_climb, options.whole_meters),
-    repaired: if outcome is :found(found) { plan_writer.write(text, found.plan) } else { none },
-  }
+  Judged { text, flight, survey, verdict }
 }
 
-fn gap_report(
-  terrain: Terrain,
-  flight: Plan,
-  survey: Survey,
-  verdict: Verdict,
-  options: Options,
-) -> Text {
-  proved require terrain.fits(survey.inside)
+// It's empty if the plan passes.
+fn gap_report(terrain: Terrain, judged: Judged, options: Options) -> Text {
+  proved require terrain.fits(judged.survey.inside)
+
+  Judged { flight, survey, verdict, .. } = judged
+  if verdict.passes { return "" }
 
   needed = wording.counted(flight.required_photos, "photograph", "photographs")
   title = "{replace_control_chars(verdict.plan_name)} needs {needed} of each cell"
@@ -125,13 +101,95 @@ fn gap_report(
   "\n== {title} ==\n\n{map}\n{list}"
 }
 
-fn check_repair_options(options: Options) {
-  out = options.repair else return
-  if options.plans.size > 1 { fail BadInput { message: "--repair takes only one plan" } }
+// A run without --repair.
+fn check_plans(options: Options) -> Exit {
+  terrain = read_terrain(options.terrain)
 
+  // One bad plan doesn't hold up the rest.
+  var given = List<Verdict>(), gap_reports = ""
+  for at, file in options.plans {
+    // `given` has the verdict of each plan that could be judged.
+    invariant judge.calls.size == at and given.size <= at and (given.size < at) == (judge failed _)
+    invariant every judge returned each {
+      given.any(verdict => verdict.passes == each.verdict.passes)
+    }
+
+    judged = judge(terrain, file) catch e {
+      complain(e.message)
+      continue
+    }
+
+    gap_reports.add(gap_report(terrain, judged, options))
+    given.push(judged.verdict)
+  }
+
+  if given.is_empty() { return :bad_input }
+  if not print_report(verdicts.compare(given) + gap_reports) { return :output_lost }
+  if given.size < options.plans.size { return :bad_input }
+  if given.all(verdict => verdict.passes) { :all_pass } else { :some_fail }
+}
+
+// A run with --repair. It takes just one plan, since there's one file to write.
+fn check_and_repair(options: Options, out: cli.File) -> Exit {
+  [file] = options.plans else fail BadInput { message: "--repair takes only one plan" }
+  check_is_free(out.path())
+  terrain = read_terrain(options.terrain)
+  judged = judge(terrain, file)
+  var report = verdicts.compare([judged.verdict]) + gap_report(terrain, judged, options)
+
+  proposal = propose_repair(terrain, judged, options)
+  report.add(proposal.description)
+
+  var save_failed = false
+  if proposal.new_plan is some(text) {
+    save_failed = not save_repair(out.path(), text)
+    if not save_failed { report.add("Wrote {replace_control_chars("{out}")}.\n") }
+  }
+
+  is_printed = print_report(report)
+  if save_failed or not is_printed { return :output_lost }
+  if judged.verdict.passes { :all_pass } else { :some_fail }
+}
+
+// `description` ends the report. `new_plan` is the JSON to save, if a repair was found.
+data Proposal { description: Text, new_plan: Text? }
+
+fn propose_repair(terrain: Terrain, judged: Judged, options: Options) -> Proposal {
+  proved require is_accepted(terrain, judged.flight), judged.survey.is_of(terrain, judged.flight)
+
+  // **A plan that's offered as a repair is accepted, and passes over this terrain.**
+  claim if result.new_plan is some(written) {
+    plan.read(written) succeeds
+      and is_accepted(terrain, plan.read(written))
+      and is_covered(terrain, plan.read(written))
+  }
+
+  // It's the one that `repair.find` gave for this plan and options, so its claims apply.
+  claim before repair.find(ground, flight, _, limit, in_whole_meters) {
+    ground == terrain
+      and flight == judged.flight
+      and limit == options.max_climb
+      and in_whole_meters == options.whole_meters
+  }
+
+  claim if result.new_plan is some(written) {
+    any repair.find returned outcome {
+      outcome is :found(found) and plan.read(written) == found.plan
+    }
+  }
+
+  Judged { text, flight, survey, .. } = judged
+  outcome = repair.find(terrain, flight, survey, options.max_climb, options.whole_meters)
+  Proposal {
+    description: repair_report.describe(outcome, options.max_climb, options.whole_meters),
+    new_plan: if outcome is :found(found) { plan_writer.write(text, found.plan) } else { none },
+  }
+}
+
+fn check_is_free(out: Path) {
   // If there's no telling, the save will say what's wrong. It never replaces a file.
-  is_taken = io.exists(out.path()) catch _ { false }
-  if is_taken { fail already_exists(out.path()) }
+  is_taken = io.exists(out) catch _ { false }
+  if is_taken { fail already_exists(out) }
 }
 
 fn already_exists(out: Path) -> BadInput {
@@ -143,6 +201,16 @@ fn save_repair(out: Path, text: Str) -> Bool {
   io.save_new(out, text) catch e {
     if e.reason is :exists { fail already_exists(out) }
     complain("the repair couldn't be written: {e.unquoted()}")
+    return false
+  }
+
+  true
+}
+
+// Returns false if it couldn't all be printed.
+fn print_report(report: Str) -> Bool {
+  io.write_stdout(report) catch e {
+    complain("the output is incomplete: {e}")
     return false
   }
 
@@ -164,55 +232,33 @@ fn run(options: Options) -> Exit {
   }
 
   claim if result is :bad_input {
-    read_terrain failed _ or judge failed _ or check_repair_options failed _ or save_repair failed _
+    read_terrain failed _
+      or judge failed _
+      or (options.repair is not none and options.plans.size > 1)
+      or check_is_free failed _
+      or save_repair failed _
   }
 
-  claim before judge(ground, file, _) {
+  claim before judge(ground, file) {
     read_terrain returned ground and identical(file, options.plans[judge.calls.size])
   }
 
-  // **Nothing is saved but that repair,** and only with --repair.
+  // **Nothing is saved but the repair of the plan that was judged,** and only with --repair.
   claim if options.repair is none { io.save_new never called }
+  claim before propose_repair(ground, judged, _) {
+    read_terrain returned ground and judge returned judged
+  }
+
   claim before io.save_new(_, contents, _) {
-    any judge returned each { each.repaired is some(text) and contents == text.bytes }
+    any propose_repair returned each { each.new_plan is some(text) and contents == text.bytes }
   }
 
-  check_repair_options(options) catch e {
+  {
+    if options.repair is some(out) { check_and_repair(options, out) } else { check_plans(options) }
+  } catch e {
     complain(e.message)
-    return :bad_input
+    :bad_input
   }
-
-  terrain = read_terrain(options.terrain) catch e {
-    complain(e.message)
-    return :bad_input
-  }
-
-  // One bad plan doesn't hold up the rest.
-  var judged = List<Judged>()
-  for file in options.plans {
-    judged.push(judge(terrain, file, options)) catch e { complain(e.message) }
-  }
-
-  if judged.is_empty() { return :bad_input }
-  table = verdicts.compare(judged.map(each => each.verdict))
-  var report = table + judged.map(each => each.details).join(""), is_complete = true
-  if options.repair is some(out) and judged[0].repaired is some(text) {
-    is_complete = save_repair(out.path(), text) catch e {
-      complain(e.message)
-      return :bad_input
-    }
-
-    if is_complete { report.add("Wrote {replace_control_chars("{out}")}.\n") }
-  }
-
-  io.write_stdout(report) catch e {
-    complain("the output is incomplete: {e}")
-    return :output_lost
-  }
-
-  if not is_complete { return :output_lost }
-  if judged.size < options.plans.size { return :bad_input }
-  if judged.all(each => each.verdict.passes) { :all_pass } else { :some_fail }
 }
 
 fn main() -> u8 {
