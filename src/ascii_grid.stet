@@ -9,7 +9,9 @@ const below_all_land = -500 * meter
 const above_all_land = 9000 * meter
 
 type Key = ncols | nrows | xllcorner | xllcenter | yllcorner | yllcenter | cellsize | nodata_value
-type Header { values: Map<Key, Text> = Map() }
+
+// `lines` is how many of the file's lines it takes up.
+type Header { values: Map<Key, Text> = Map(), lines: Int = 0 }
 
 pub data GridError { message: Text }
 
@@ -20,84 +22,101 @@ pub fn read(text: Str) -> Terrain {
   }
 
   lines = text.trim_prefix("\u{feff}").lines()
-  var header = Header {}, first_row = 0
-  while first_row < lines.size and header.add(lines[first_row]) { first_row += 1 }
+  header = read_header(lines)
+  shape = header.shape()
+  check_units(shape)
 
-  columns = header.count(:ncols)
-  rows = header.count(:nrows)
-  cell_size = header.length(:cellsize)
-  west = header.edge(:xllcorner, :xllcenter, cell_size)
-  south = header.edge(:yllcorner, :yllcenter, cell_size)
-  if seems_in_degrees(west, south, cell_size) {
+  heights = read_heights(lines, header, shape)
+  eastings = grid_lines(shape.west, shape.cell_size, shape.columns)
+  northings = grid_lines(shape.south, shape.cell_size, shape.rows).reversed()
+  Terrain.of(eastings, northings, heights) else panic("the sizes have been checked")
+}
+
+// The grid's size and its outer southwest corner, as the header gives them.
+data Shape { columns: Int, rows: Int, cell_size: F64, west: F64, south: F64 }
+
+fn check_units(shape: Shape) {
+  if seems_in_degrees(shape) {
     fail GridError { message: "the grid seems to be in degrees, and must be in projected meters" }
   }
 
-  if cell_size < 0.001 {
+  if shape.cell_size < 0.001 {
     fail GridError { message: "cellsize must be at least 0.001 m" }
   }
+}
 
-  no_data = header.values.get(:nodata_value).map(word => Marker { word, number: word.to_float() })
+// The corner is rounded first, so that one that's worked out from a center isn't put beyond a limit
+// by a float's error.
+fn seems_in_degrees(shape: Shape) -> Bool {
+  shape.cell_size < 0.02
+    and from_meters(shape.west) is some(east)
+    and from_meters(shape.south) is some(north)
+    and -180 * meter <= east <= 360 * meter
+    and -90 * meter <= north <= 90 * meter
+}
+
+fn read_heights(lines: [Str], header: Header, shape: Shape) -> List<List<Height?>> {
+  claim if succeeds {
+    every row in result, height in row { could_be_land(height) }
+  }
+
+  no_data = header.no_data()
+  var tally = Tally { columns: shape.columns, rows: shape.rows }
 
   // The header's sizes aren't trusted for an allocation, and a row may be wrapped over lines.
-  var heights = List<List<Height?>>(), row = List<Height?>(), layout = Layout { columns, rows }
-  for index in first_row..lines.size {
+  var heights = List<List<Height?>>(), row = List<Height?>()
+  for index in header.lines..lines.size {
     invariant every height in row { could_be_land(height) }
     invariant every done in heights, height in done { could_be_land(height) }
 
     var size = 0
     for word in lines[index].words() {
       row.push(read_height(word, no_data, index + 1))
-      if row.size == columns { heights.push(replace(edit row, [])) }
+      if row.size == shape.columns { heights.push(replace(edit row, [])) }
       size += 1
     }
 
-    if size > 0 { layout.add(Line { number: index + 1, size }) }
+    if size > 0 { tally.add(FileLine { number: index + 1, size }) }
   }
 
-  if heights.size != rows or not row.is_empty() {
-    found = heights.size * columns + row.size
-    fail GridError {
-      message: "expected {rows} rows of {columns} heights, but found {found} in all",
-    }
-  }
-
-  layout.check()
-  eastings = grid_lines(west, cell_size, columns)
-  northings = grid_lines(south, cell_size, rows).reversed()
-  Terrain.of(eastings, northings, heights) else panic("the sizes have been checked")
-}
-
-// The corner is rounded first, so that one that's worked out from a center isn't put beyond a limit
-// by a float's error.
-fn seems_in_degrees(west: F64, south: F64, cell_size: F64) -> Bool {
-  cell_size < 0.02
-    and from_meters(west) is some(east)
-    and from_meters(south) is some(north)
-    and -180 * meter <= east <= 360 * meter
-    and -90 * meter <= north <= 90 * meter
+  tally.check_total()
+  tally.check_lines()
+  heights
 }
 
 // A line of the file that has `size` heights on it. `number` counts from 1.
-data Line { number: Int, size: Int }
+data FileLine { number: Int, size: Int }
 
-// How the heights are spread over lines. It's a tally, since there may be a line for every cell.
-data Layout {
+// How the heights are spread over lines. The lines aren't kept, since there may be one for every
+// cell.
+data Tally {
   columns: Int,
   rows: Int,
   lines: Int = 0,
-  first_odd: Line? = none,
+  heights: Int = 0,
+  first_odd: FileLine? = none,
   all_hold_nrows: Bool = true,
 }
 
-fn Layout.add(edit self, line: Line) {
+fn Tally.add(edit self, line: FileLine) {
   @lines += 1
+  @heights += line.size
   if line.size != @columns and @first_odd is none { @first_odd = line }
   if line.size != @rows { @all_hold_nrows = false }
 }
 
+fn Tally.check_total(self) {
+  // This divides, since the product of the header's sizes may overflow.
+  if @heights / @columns != @rows or @heights % @columns != 0 {
+    fail GridError {
+      message: "expected {@rows} rows of {@columns} heights, but found {@heights} in all",
+    }
+  }
+}
+
 // Rows may be wrapped or run together. But if the file has a line for each row, or would with the
 // header's sizes swapped, its lines show where the heights were meant to go.
-fn Layout.check(self) {
+fn Tally.check_lines(self) {
   odd = @first_odd else return
   if @lines == @rows {
     fail GridError {
@@ -154,6 +173,12 @@ fn too_far() -> GridError {
   GridError { message: "the grid must lie within 100,000 km of 0" }
 }
 
+fn read_header(lines: [Str]) -> Header {
+  var header = Header {}
+  while header.lines < lines.size and header.add(lines[header.lines]) { header.lines += 1 }
+  header
+}
+
 // Returns false if the line isn't part of a header.
 fn Header.add(edit self, line: Str) -> Bool {
   name = line.words().first() else return true
@@ -162,6 +187,19 @@ fn Header.add(edit self, line: Str) -> Bool {
   if @values.has(key) { fail GridError { message: "{key.name} is given twice" } }
   @values[key] = value
   true
+}
+
+fn Header.shape(self) -> Shape {
+  columns = @count(:ncols)
+  rows = @count(:nrows)
+  cell_size = @length(:cellsize)
+  west = @edge(:xllcorner, :xllcenter, cell_size)
+  south = @edge(:yllcorner, :yllcenter, cell_size)
+  Shape { columns, rows, cell_size, west, south }
+}
+
+fn Header.no_data(self) -> Marker? {
+  @values.get(:nodata_value).map(word => Marker { word, number: word.to_float() })
 }
 
 fn Header.text(self, key: Key) -> Str {
