@@ -46,14 +46,14 @@ test "every thin cell is in one gap" (grid: [[Ground; 4]; 4]) {
 // A slow model. Each thin cell starts with its own label, and takes any lower one from a neighbor
 // of its kind until none changes. So the groups come out from north to south.
 fn groups_of(terrain: Terrain, survey: Survey) -> List<List<CellIndex>> {
-  thin = List
+  cells = List
     .filled_by(16, at => CellIndex { row: at / 4, column: at % 4 })
     .filter(cell => survey.is_thin(cell.row, cell.column))
-  is_hole = thin.map(cell => terrain.heights[cell.row][cell.column] is none)
-  var labels = List.filled_by(thin.size, i => i)
-  for _ in thin {
-    for i, a in thin {
-      for j, b in thin {
+  is_hole = cells.map(cell => terrain.heights[cell.row][cell.column] is none)
+  var labels = List.filled_by(cells.size, i => i)
+  for _ in cells {
+    for i, a in cells {
+      for j, b in cells {
         touches = (a.row - b.row).abs() <= 1 and (a.column - b.column).abs() <= 1
         if touches and is_hole[i] == is_hole[j] { labels[i] = min(labels[i], labels[j]) }
       }
@@ -61,7 +61,7 @@ fn groups_of(terrain: Terrain, survey: Survey) -> List<List<CellIndex>> {
   }
 
   var groups = Map<Int, List<CellIndex>>()
-  for i, cell in thin { groups.get_or_insert(labels[i], []).push(cell) }
+  for i, cell in cells { groups.get_or_insert(labels[i], []).push(cell) }
   groups.values()
 }
 

@@ -190,10 +190,10 @@ pub fn Survey.thin_cells(self) -> Int {
   claim result == @cells_lacking()
   claim (result == 0) == @passes()
 
-  var thin = 0
+  var total = 0
   for row, counts in @counts {
-    for column in 0..counts.size { thin += Int(@is_thin(row, column)) }
+    for column in 0..counts.size { total += Int(@is_thin(row, column)) }
   }
 
-  thin
+  total
 }

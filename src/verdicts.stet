@@ -51,8 +51,8 @@ fn Verdict.row(self) -> List<Text> {
     :unavailable(_) => ["-", "-", "-", "no verdict"]
   }
 
-  thin = "{@thin_cells.with_commas()} of {@cells_inside.with_commas()}"
-  [@plan_name] + flat + [if @passes { "pass" } else { "FAIL" }, thin]
+  totals = "{@thin_cells.with_commas()} of {@cells_inside.with_commas()}"
+  [@plan_name] + flat + [if @passes { "pass" } else { "FAIL" }, totals]
 }
 
 // Rounds down, so that an overlap just short of 60% doesn't look as if it were enough.
