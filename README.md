@@ -172,7 +172,8 @@ and a spot as a position in whole micrometers. They don't rule out a crash, or r
   failed, and "bad input" only if the grid, a plan or the use of `--repair` was refused.
 - No height of -500 m or lower, or 9,000 m or higher, is taken for ground.
 - The table's totals are the numbers of thin cells and of cells found inside, and the gaps add up to the
-  thin cells. The map takes in all of those cells, and never marks a square with a thin one as covered or blank.
+  thin cells. The map takes in every cell found inside, and the symbol that's chosen for a square with a
+  thin cell is never "covered" or blank.
 
 **Repairs**
 - No existing file is changed, and no file is written without `--repair`.
